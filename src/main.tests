@@ -1,0 +1,45 @@
+// These tests run the real main on a simulated machine.
+import server/scenarios { CommandResult, main_host, run_command, start_command }
+
+fn with_tool(scene: fn()) {
+  files: [(Str, [u8])] = [("top/menu", "soup"), ("top/orders/\"1\"\n", "")]
+  scenarios.run(main, autostart: false, files: files, scene)
+}
+
+test "each entry is a line of JSON" with scenarios {
+  with_tool(() => {
+    result = run_command("top")
+    expect result.exit_code == 0
+    expect result.stdout.lines() == [
+      `{"path":"menu","kind":"file","size":4,"modified":1803891599}`,
+      `{"path":"orders","kind":"folder","size":4096,"modified":1803891599}`,
+      `{"path":"orders/\"1\"\n","kind":"file","size":0,"modified":1803891599}`,
+    ]
+  })
+}
+
+test "a folder that can't be read is named, and the exit code is 1" with scenarios {
+  with_tool(() => {
+    main_host().edit_disk(disk => disk.denied = ["top/orders/\"1\"\n"])
+    result = run_command("top")
+    expect result.exit_code == 1
+    expect result.stdout.contains(`{"path":"orders/\"1\"\n","error":"denied"}`)
+    expect result.stderr.contains(`yieldwalk: can't read "orders/\x221\x22\x0a": access is denied`)
+  })
+}
+
+test "it can't start without a folder" with scenarios {
+  with_tool(() => {
+    expect run_command("x")
+      == CommandResult { exit_code: 2, stderr: "yieldwalk: \"x\": no such file or folder\n" }
+    expect run_command("top/menu").exit_code == 2
+  })
+}
+
+test "lost output ends the walk with 3" with scenarios {
+  with_tool(() => {
+    process = start_command("top")
+    process.close_output()
+    expect process.wait_for_exit(1m) == 3
+  })
+}

@@ -1,0 +1,166 @@
+// Walks a tree one operation at a time. It knows nothing of clocks, so its caller can stop between
+// any two operations for as long as it likes.
+//
+// Each folder is opened, all of its names are read, and each name is examined. Then its subfolders
+// are walked in turn. Reading the names first keeps short the time in which others can disturb the
+// listing.
+import io
+import system { FsError, OpenFile }
+import unix { Metadata }
+
+// The system refuses a path of about 4,096 bytes. So a folder that's this far below the last anchor
+// becomes one, and a tree of any depth needs only a few open folders.
+const anchor_spacing = 2048
+
+// Paths are relative to the top folder, and needn't be UTF-8.
+pub type Finding =
+  | entry(path: List<u8>, Metadata)
+  | unexamined(path: List<u8>, FsError)     // the entry is there, but its details can't be read
+  | unread_folder(path: List<u8>, FsError)  // some or all of what's in it is missed
+  | vanished                                // it was removed after its name was read
+  | nothing
+
+type Stage = opening_top | opening | reading | examining | finished
+
+// An open folder, from which those below it are opened.
+type Anchor { folder: OpenFile, prefix_size: Size }
+
+// A folder on the way from the top to where the walk is.
+type Level {
+  prefix_size: Size,
+  subfolders: List<List<u8>> = [],  // those still to walk, with the next one last
+}
+
+pub type Walker {
+  top: Path,
+  stage: Stage = :opening_top,
+  prefix: List<u8> = [],  // the current folder's path and a slash, or nothing for the top
+  folder: OpenFile? = none,
+  names: List<List<u8>> = [],  // those still to examine, with the next one last
+  levels: List<Level> = [Level { prefix_size: 0 }],
+  anchors: List<Anchor> = [],
+}
+
+pub fn Walker.new(top: Path) -> Walker { Walker { top } }
+
+pub fn Walker.is_finished(self) -> Bool { @stage is :finished }
+
+// Does the next operation. It only fails if the top folder can't be opened.
+pub fn Walker.step(edit self) -> Finding {
+  claim Disk.open.calls.size + FileInfo.read_names.calls.size + FileInfo.stat.calls.size <= 1
+  claim never uses files except [Disk.open, FileInfo.read_names, FileInfo.stat]
+
+  finding = match @stage {
+    :opening_top => @open_top()
+    :opening => @open_subfolder()
+    :reading => @read_names()
+    :examining => @examine_next()
+    :finished => panic("the walk is over")
+  }
+
+  if @stage is :examining and @names.is_empty() { @move_on() }
+  finding
+}
+
+fn Walker.open_top(edit self) -> Finding {
+  match Disk.open(:path("{@top}/"), :read, :default) {
+    :ok(folder) => @folder = folder
+    :failed(reason) => fail io.error(@top, reason)
+  }
+
+  @stage = :reading
+  :nothing
+}
+
+// No link is followed from an anchor, so a folder that's swapped for one can't lead out of the
+// tree.
+fn Walker.open_subfolder(edit self) -> Finding {
+  anchor = @anchors.last() else panic("the top folder is an anchor")
+  match Disk.open(anchor.folder.below(@prefix[anchor.prefix_size..]), :read, :default) {
+    :ok(folder) => {
+      @folder = folder
+      @stage = :reading
+      :nothing
+    }
+    :failed(reason) => {
+      @stage = :examining
+      @folder_failure(reason)
+    }
+  }
+}
+
+fn Walker.read_names(edit self) -> Finding {
+  folder = @folder else panic("a folder is open while it's read")
+  finding: Finding = match FileInfo.read_names(folder, false) {
+    :ok(batch) if not batch.is_empty() => {
+      for entry in batch { @names.push(entry.name) }
+      return :nothing
+    }
+    :ok(_) => :nothing
+    :failed(reason) => @folder_failure(reason)
+  }
+
+  put_in_order(edit @names)
+  @names.reverse()
+  @stage = :examining
+  finding
+}
+
+// The system may give a name twice if the folder changes between two batches.
+fn put_in_order(edit names: List<List<u8>>) {
+  // No name is lost or made up, and none is there twice.
+  claim every name in old names { names.has(name) }
+  claim every name in names { (old names).has(name) }
+  claim every i in 1..names.size { names[i - 1] < names[i] }
+
+  names.sort()
+  names.dedup()
+}
+
+fn Walker.folder_failure(self, reason: FsError) -> Finding {
+  if reason is :missing | :not_folder { return :vanished }
+  :unread_folder(copy @prefix.strip_suffix("/") else ".".bytes, reason)
+}
+
+fn Walker.examine_next(edit self) -> Finding {
+  name = @names.pop() else panic("a folder is left once it has no more names")
+  folder = @folder else panic("a folder that has names is open")
+  path = concat([@prefix, name])
+  match FileInfo.stat(folder.entry(name), false) {
+    :ok(details) => {
+      if details.kind is :folder { @levels[@levels.size - 1].subfolders.push(name) }
+      :entry(path, details)
+    }
+    :failed(:missing) => :vanished
+    :failed(reason) => :unexamined(path, reason)
+  }
+}
+
+// Leaves the current folder, and chooses the next one to open.
+fn Walker.move_on(edit self) {
+  @levels[@levels.size - 1].subfolders.reverse()
+  if @folder.take() is some(folder) and @needs_anchor() {
+    @anchors.push(Anchor { folder, prefix_size: @prefix.size })
+  }
+
+  while edit @levels.last() is some(level) {
+    if level.subfolders.pop() is some(name) {
+      @prefix.truncate(level.prefix_size)
+      @prefix.extend(name)
+      @prefix.push('/')
+      @levels.push(Level { prefix_size: @prefix.size })
+      @stage = :opening
+      return
+    }
+
+    if @anchors.last()?.prefix_size == level.prefix_size { _ = @anchors.pop() }
+    @levels.pop()
+  }
+
+  @stage = :finished
+}
+
+fn Walker.needs_anchor(self) -> Bool {
+  anchor = @anchors.last() else return true
+  @prefix.size - anchor.prefix_size >= anchor_spacing
+}

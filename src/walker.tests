@@ -1,0 +1,125 @@
+import file_details
+import io
+import system { FakeDisk }
+import unix
+
+with Fs, Disk, FileInfo, FileControl = FakeDisk.new()
+
+fn describe(finding: Finding) -> Text? {
+  match finding {
+    :entry(path, _) => system.decode_file_name(path)
+    :unexamined(path, reason) => "unexamined {path.utf8_lossy()}: {reason.name}"
+    :unread_folder(path, reason) => "unread {path.utf8_lossy()}: {reason.name}"
+    :vanished => "vanished"
+    :nothing => none
+  }
+}
+
+// Walks the folder "top", and calls `before` with the number of each step.
+fn walk_with(before: fn(Int) fails io.Error) -> List<Text> {
+  var walker = Walker.new("top"), found = List<Text>(), steps = 0
+  while not walker.is_finished() {
+    before(steps)
+    if describe(walker.step()) is some(line) { found.push(line) }
+    steps += 1
+  }
+
+  found
+}
+
+fn walk() -> List<Text> {
+  walk_with(_ => {})
+}
+
+fn add_files(paths: [Str]) {
+  for path in paths { Fs.write_file("top/{path}", "x") }
+}
+
+test "a folder's entries come in order, and then its subfolders'" {
+  add_files(["b/y", "b/x/deep", "c", "a/z"])
+  expect walk() == ["a", "b", "c", "a/z", "b/x", "b/y", "b/x/deep"]
+}
+
+test "an empty folder has no entries" {
+  io.make_folders("top")
+  expect walk() == []
+}
+
+test "the top has to be a folder" {
+  expect walk() fails io.Error { reason: :missing, .. }
+  Fs.write_file("top", "x")
+  expect walk() fails io.Error { reason: :not_folder, .. }
+}
+
+test "a link is listed but not followed" {
+  add_files(["a"])
+  Fs.write_file("outside/secret", "x")
+  file_details.make_symlink("../outside", "top/link")
+  expect walk() == ["a", "link"]
+}
+
+test "a folder that's swapped for a link isn't followed" {
+  add_files(["a/x"])
+  Fs.write_file("outside/secret", "x")
+  swap_at = each(0..8)
+  found = walk_with(step => if step == swap_at {
+    io.rename("top/a", "moved")
+    file_details.make_symlink("../outside", "top/a")
+  })
+
+  expect not found.has("a/secret")
+}
+
+test "a name that the system gives twice is listed once" {
+  add_files(["a", "b"])
+  FileInfo.read_names.answer_next(:ok([unix.Entry { name: "a".bytes, kind: :file }]))
+  expect walk() == ["a", "b"]
+}
+
+test "what can't be read is reported, and the walk goes on" {
+  add_files(["a/x", "b/y", "c/z"])
+  file_details.chmod("top/a", 0)
+  file_details.chmod("top/b", 0o400)
+  expect walk() == ["a", "b", "c", "unread a: denied", "unexamined b/y: denied", "c/z"]
+}
+
+test "names that were read before a failure are still listed" {
+  add_files(["a"])
+  found = walk_with(step => if step == 2 { FileInfo.read_names.answer_next(:failed(:other)) })
+  expect found == ["unread .: other", "a"]
+}
+
+table Name {
+  a
+  b
+  c
+}
+
+fn path_of(names: [Name]) -> Text { names.map(name => name.name).join("/") }
+
+// The folders a, b and c and the files named "stays" are there throughout. Others come and go.
+test "whatever else changes, what stays is listed once" (
+  folders: List<List<Name>>,
+  changes: List<(List<Name>, Bool)>,
+) {
+  var stays = Set<Text>()
+  io.make_folders("top")
+  for names in folders {
+    if names.is_empty() { continue }
+    add_files(["{path_of(names)}/stays", "{path_of(names)}/passing/file"])
+    stays.add("{path_of(names)}/stays")
+    for depth in 1..=names.size { stays.add(path_of(names[..depth])) }
+  }
+
+  found = walk_with(step => if changes.get(step) is some((names, is_added)) {
+    path = system.any_path("top/{path_of(names)}/passing")
+    if is_added { io.make_folders("{path}/new") } else { io.remove_tree(path) }
+  })
+
+  for path in stays { expect found.has(path) }
+  for line in found {
+    expect line == "vanished" or found.count(other => other == line) == 1
+  }
+
+  expect not found.any(line => line.starts_with("un"))
+}
