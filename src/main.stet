@@ -1,21 +1,30 @@
 // yieldwalk FOLDER
 import cli
 import io
+import ./ceiling { Ceiling, PerSecond }
 import ./inventory { Inventory, OutputLost }
 import ./walker { Walker }
 
 // The walker is the only way to the files, and it only reads.
 claim never uses files except [Walker.step]
 
+// Each of its operations is let through by a ceiling, on its own.
+claim before Walker.step(_) inside Ceiling.run { not Walker.step called }
+
 // Lists everything below FOLDER, a line of JSON for each entry, and stays out of the server's way.
-data Options { folder: cli.File }
+data Options {
+  folder: cli.File,
+  ceiling: PerSecond = 1000,  // the most operations in any one second
+}
 
 Options is cli.Cli { folder as "FOLDER" }
 
 fn run(options: Options) -> u8 {
   var walker = Walker.new(options.folder.path()), inventory = Inventory.new()
+  var ceiling = Ceiling.new(options.ceiling)
   while not walker.is_finished() {
-    inventory.add(walker.step())
+    _ = Timer.sleep(ceiling.opens_at() - Clock.monotonic())
+    if ceiling.run(() => walker.step()) is some(finding) { inventory.add(finding) }
     if inventory.should_write() { inventory.write() }
   }
 
