@@ -3,13 +3,16 @@ import cli
 import io
 import ./ceiling { Ceiling, PerSecond }
 import ./inventory { Inventory, OutputLost }
+import ./priority
 import ./walker { Walker }
 
-// The walker is the only way to the files, and it only reads.
-claim never uses files except [Walker.step]
+// The walker is the only way to the files, and it only reads. Starting ionice counts as a use too.
+claim never uses files except [Walker.step, priority.enter_idle_disk_class]
 
 // Each of its operations is let through by a ceiling, on its own.
 claim before Walker.step(_) inside Ceiling.run { not Walker.step called }
+
+claim before Walker.step(_) { priority.lower called }
 
 // Lists everything below FOLDER, a line of JSON for each entry, and stays out of the server's way.
 data Options {
@@ -20,6 +23,7 @@ data Options {
 Options is cli.Cli { folder as "FOLDER" }
 
 fn run(options: Options) -> u8 {
+  priority.lower()
   var walker = Walker.new(options.folder.path()), inventory = Inventory.new()
   var ceiling = Ceiling.new(options.ceiling)
   while not walker.is_finished() {

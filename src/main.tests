@@ -1,12 +1,18 @@
 // These tests run the real main on a simulated machine.
+import exec { Script }
 import server/scenarios { CommandResult, main_host, run_command, start_command }
+
+with scenarios
 
 fn with_tool(scene: fn()) {
   files: [(Str, [u8])] = [("top/menu", "soup"), ("top/orders/\"1\"\n", "")]
-  scenarios.run(main, autostart: false, files: files, scene)
+  scenarios.run(main, autostart: false, files: files, () => {
+    Exec.register("ionice", Script {})
+    scene()
+  })
 }
 
-test "each entry is a line of JSON" with scenarios {
+test "each entry is a line of JSON" {
   with_tool(() => {
     result = run_command("top")
     expect result.exit_code == 0
@@ -18,7 +24,7 @@ test "each entry is a line of JSON" with scenarios {
   })
 }
 
-test "a folder that can't be read is named, and the exit code is 1" with scenarios {
+test "a folder that can't be read is named, and the exit code is 1" {
   with_tool(() => {
     main_host().edit_disk(disk => disk.denied = ["top/orders/\"1\"\n"])
     result = run_command("top")
@@ -28,7 +34,7 @@ test "a folder that can't be read is named, and the exit code is 1" with scenari
   })
 }
 
-test "it can't start without a folder" with scenarios {
+test "it can't start without a folder" {
   with_tool(() => {
     expect run_command("x")
       == CommandResult { exit_code: 2, stderr: "yieldwalk: \"x\": no such file or folder\n" }
@@ -36,10 +42,19 @@ test "it can't start without a folder" with scenarios {
   })
 }
 
-test "lost output ends the walk with 3" with scenarios {
+test "lost output ends the walk with 3" {
   with_tool(() => {
     process = start_command("top")
     process.close_output()
     expect process.wait_for_exit(1m) == 3
+  })
+}
+
+test "it warns if it can't lower its priority, and goes on" {
+  with_tool(() => {
+    Exec.register("ionice", Script { runnable: false })
+    result = run_command("top")
+    expect result.exit_code == 0 and result.stdout.lines().size == 3
+    expect result.stderr.contains("can't lower its disk priority")
   })
 }

@@ -1,0 +1,16 @@
+#!/usr/bin/env python3
+"""Asks the kernel about the priorities of a walk that's under way."""
+import os, subprocess
+
+os.mkdir("top")
+for number in range(5000):
+    open(f"top/{number}", "w").close()
+
+walk = subprocess.Popen([os.environ["PROGRAM"], "top"], stdout=subprocess.PIPE)
+try:
+    assert walk.stdout.readline()
+    assert os.getpriority(os.PRIO_PROCESS, walk.pid) == 19
+    assert subprocess.check_output(["ionice", "-p", str(walk.pid)]) == b"idle\n"
+finally:
+    walk.kill()
+    walk.wait()
