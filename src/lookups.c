@@ -1,0 +1,70 @@
+// The C side of lookups.stet.
+#include "stet.h"
+#include <errno.h>
+#include <fcntl.h>
+#include <string.h>
+#include <sys/stat.h>
+#include <time.h>
+#include <unistd.h>
+
+enum { block_size = 4096 };
+
+// The name may have become a pipe or a terminal since it was chosen.
+static const int open_flags = O_RDONLY | O_NONBLOCK | O_NOCTTY | O_CLOEXEC;
+
+static int64_t now_in_nanos(void) {
+  struct timespec now;
+  clock_gettime(CLOCK_MONOTONIC, &now);
+  return (int64_t)now.tv_sec * 1000000000 + now.tv_nsec;
+}
+
+static void wait_for(Duration micros) {
+  struct timespec left = {.tv_sec = micros / 1000000, .tv_nsec = micros % 1000000 * 1000};
+  while (nanosleep(&left, &left) != 0 && errno == EINTR) {}
+}
+
+static char *terminated_copy(Bytes bytes) {
+  return memcpy(stet_allocate(bytes.size + 1), bytes.data, bytes.size);
+}
+
+// The user named `place`, so it may be a link. No link below it is followed. The sandbox has no
+// openat2, so this goes a name at a time.
+static int open_reference(Text place, Bytes below) {
+  int at = open(place.data, below.size == 0 ? open_flags : O_PATH | O_CLOEXEC);
+  char *rest = below.size == 0 ? NULL : terminated_copy(below);
+  while (rest != NULL && at >= 0) {
+    char *name = strsep(&rest, "/");
+    int flags = rest == NULL ? open_flags : O_PATH | O_DIRECTORY | O_CLOEXEC;
+    int next = strcmp(name, "..") == 0 ? -1 : openat(at, name, flags | O_NOFOLLOW);
+    close(at);
+    at = next;
+  }
+
+  return at;
+}
+
+static Reach read_uncached(int file) {
+  struct stat details;
+  if (fstat(file, &details) != 0) return Reach_nothing;
+  if (!S_ISREG(details.st_mode)) return Reach_name_only;
+
+  // Only a file's owner and root may keep its time of access from changing.
+  bool is_uncached =
+      fcntl(file, F_SETFL, O_DIRECT | O_NOATIME) == 0 || fcntl(file, F_SETFL, O_DIRECT) == 0;
+  if (!is_uncached) return Reach_name_only;
+
+  _Alignas(block_size) char block[block_size];
+  return pread(file, block, block_size, 0) > 0 ? Reach_disk : Reach_name_only;
+}
+
+static Lookup lookups_time(Text place, Bytes below, Duration delay) {
+  wait_for(delay);
+  int64_t began = now_in_nanos();
+  int file = open_reference(place, below);
+  Reach reach = file < 0 ? Reach_nothing : read_uncached(file);
+  int64_t time = now_in_nanos() - began;
+  if (file >= 0) close(file);
+
+  // A coarse clock may not have ticked.
+  return (Lookup){.time = time > 0 ? time : 1, .reach = reach};
+}

@@ -1,0 +1,17 @@
+// Times one reference lookup. It's in C for two reasons: a read has to bypass the page cache to
+// feel how busy the disk is, and the library's own process keeps the priority that the program
+// started with, so it waits as the server's other work does, and not as the walker does.
+import grants
+
+pub type Nanos = Int where 1 <= it <= 1 << 53
+
+// How far a lookup got. It only reaches the disk for a regular file that can be read uncached.
+pub type Reach = disk | name_only | nothing
+
+pub data Lookup { time: Nanos, reach: Reach }
+
+pub port Lookups {
+  // Waits for `delay`, and then opens the file or folder at `below` in `place`, or `place` itself
+  // if `below` is empty. If it's a file, this reads its first block and throws that away.
+  time(place: grants.Readable, below: [u8], delay: Duration) readonly within forever -> Lookup
+}
