@@ -1,0 +1,78 @@
+// Decides whether the walker is causing a slowdown, or merely seeing one.
+import ./lookups { Nanos }
+import ./sampler { Timing }
+
+pub type Percent = Int where it >= 1
+
+// The lookups during a stretch of work, and in the pauses on either side of it. Using both pauses
+// cancels out a load that's steadily rising or falling.
+pub data Trial { before: Timing, working: Timing, after: Timing }
+
+pub table Verdict | is_over_limit: Bool | text: Str {
+  clear           | false               | "clear"
+  seeing          | false               | "seeing a slowdown that isn't mine"
+  near_limit      | false               | "near the slowdown limit"
+  suspected       | true                | "over the slowdown limit, perhaps by chance"
+  causing         | true                | "causing a slowdown over the limit"
+}
+
+// Lookups that take this many times as long as in the calmest recent pause show a slowdown.
+const disturbed_factor = 2
+
+// A slowdown that outlasts this many pauses, some ten minutes, is taken as the new normal.
+const remembered_pauses = 400
+
+// The limit in the user's words: lookups took over `limit` percent longer than in the pauses.
+pub spec fn exceeds(trial: Trial, limit: Int) -> Bool {
+  trial.working.mean * 2 * 100 > (trial.before.mean + trial.after.mean) * (100 + limit)
+}
+
+// How much longer lookups took during the work, in percent and rounded up. It may be negative.
+pub fn Trial.slowdown(self) -> Int {
+  both_pauses = @before.mean + @after.mean
+  ((2 * @working.mean - both_pauses) * 100).ceil_div(both_pauses)
+}
+
+// Whether the work stands out from the scatter of the lookups, and from both of the pauses.
+fn Trial.is_convincing(self) -> Bool {
+  doubt = F64(@working.doubt).hypot(F64(@before.doubt).hypot(F64(@after.doubt)) / 2.0)
+  added = F64(@working.mean) - F64(@before.mean + @after.mean) / 2.0
+  @working.mean > max(@before.mean, @after.mean) and added > 2.0 * doubt
+}
+
+pub fn verdict_on(trial: Trial, limit: Percent, calmest: Nanos) -> Verdict {
+  claim result.is_over_limit == exceeds(trial, limit)
+
+  // The walker isn't blamed for slowness that's there in a pause too.
+  claim if trial.working.mean <= max(trial.before.mean, trial.after.mean) { result != :causing }
+  claim if trial.working.mean <= min(trial.before.mean, trial.after.mean) {
+    result is :clear | :seeing
+  }
+
+  slowdown = trial.slowdown()
+  if slowdown > limit {
+    return if trial.is_convincing() { :causing } else { :suspected }
+  }
+
+  if slowdown * 4 / 3 > limit { return :near_limit }
+  if trial.after.mean > calmest * disturbed_factor { :seeing } else { :clear }
+}
+
+// Remembers how quick the server is when it's calm.
+pub type Judge { pub readonly limit: Percent, pauses: Deque<Nanos> = Deque() }
+
+pub fn Judge.new(limit: Percent) -> Judge { Judge { limit } }
+
+pub fn Judge.decide(edit self, trial: Trial) -> Verdict {
+  claim result.is_over_limit == exceeds(trial, @limit)
+  claim @limit == old @limit
+
+  if @pauses.size == remembered_pauses { @pauses.pop_front() }
+  @pauses.push_back(trial.before.mean)
+  var calmest = trial.before.mean
+  for pause in @pauses { calmest = min(calmest, pause) }
+  verdict_on(trial, @limit, calmest)
+}
+
+// Times that were taken on another reference say nothing about this one.
+pub fn Judge.forget(edit self) { @pauses.clear() }
