@@ -18,8 +18,6 @@ pub type Inventory {
   unwritten: Text = "",
 }
 
-pub data OutputLost { cause: io.Error }
-
 pub fn Inventory.new() -> Inventory { Inventory {} }
 
 pub fn Inventory.add(edit self, finding: Finding) {
@@ -59,6 +57,6 @@ pub fn Inventory.should_write(self) -> Bool { @unwritten.size >= write_size }
 
 pub fn Inventory.write(edit self) {
   if @unwritten.is_empty() { return }
-  io.write_stdout(@unwritten) catch cause { fail OutputLost { cause } }
+  io.write_stdout(@unwritten)
   @unwritten.clear()
 }

@@ -33,11 +33,11 @@ pub fn Trial.slowdown(self) -> Int {
   ((2 * @working.mean - both_pauses) * 100).ceil_div(both_pauses)
 }
 
-// Whether the work stands out from the scatter of the lookups, and from both of the pauses.
+// Whether the work stands out from even the slower pause, by more than the lookups' scatter.
 fn Trial.is_convincing(self) -> Bool {
-  doubt = F64(@working.doubt).hypot(F64(@before.doubt).hypot(F64(@after.doubt)) / 2.0)
-  added = F64(@working.mean) - F64(@before.mean + @after.mean) / 2.0
-  @working.mean > max(@before.mean, @after.mean) and added > 2.0 * doubt
+  slower = if @before.mean > @after.mean { @before } else { @after }
+  added = @working.mean - slower.mean
+  added > 0 and F64(added) > 2.0 * F64(@working.doubt).hypot(F64(slower.doubt))
 }
 
 pub fn verdict_on(trial: Trial, limit: Percent, calmest: Nanos) -> Verdict {

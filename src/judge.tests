@@ -26,6 +26,7 @@ test "the walker can make someone else's slowdown worse" {
 
 test "a rush that starts during the work, or scattered times, are only grounds for suspicion" {
   expect on_calm_server(trial_of(1000, 8000, 9000)) == :suspected
+  expect on_calm_server(trial_of(2000, 5100, 5000, doubt: 100)) == :suspected
   expect on_calm_server(trial_of(1000, 1400, 1000, doubt: 300)) == :suspected
   expect on_calm_server(trial_of(1000, 1400, 1000, doubt: 100)) == :causing
 }

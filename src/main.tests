@@ -1,8 +1,9 @@
 // These tests run the real main on a simulated machine.
 import exec { Script }
 import server/scenarios { CommandResult, main_host, run_command, start_command }
+import ./fake_server { FakeLookups, FakeServer, Server }
 
-with scenarios
+with scenarios, Server = FakeServer {}, Lookups = FakeLookups {}
 
 fn with_tool(scene: fn()) {
   files: [(Str, [u8])] = [("top/menu", "soup"), ("top/orders/\"1\"\n", "")]

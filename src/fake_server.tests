@@ -1,0 +1,64 @@
+// A model of a server, whose lookups get slower with the walker's load and with a dinner rush.
+import grants
+import tasks
+import ./lookups { Lookup, Lookups }
+
+const calm_nanos = 1_000_000
+
+// What the server saw at one lookup. `examined` counts the walker's entries so far.
+pub data Reading { at: Duration, examined: Int }
+
+pub shared type FakeServer {
+  pub doubling_rate: Int? = none,  // at this rate, the walker makes lookups take twice as long
+  pub feels_walker_from: Duration = 0s,
+  pub rush_from: Duration = forever,  // in a rush, lookups take five times as long
+  pub rush_until: Duration = forever,
+  pub scatter: Int = 0,  // lookups take up to this many percent longer, by chance
+  pub readings: List<Reading> = [],
+  pub started: MonotonicTime? = none,
+}
+
+pub port Server {
+  answer() -> Lookup
+}
+
+// A shared fake can't wait, so this one does the waiting, and then asks the server.
+pub data FakeLookups {}
+
+pub FakeLookups is Lookups {
+  fn time(self, _place: grants.Readable, _below: [u8], delay: Duration) -> Lookups.time {
+    _ = tasks.sleep(delay)
+    :ok(Server.answer())
+  }
+}
+
+pub FakeServer is Server {
+  fn answer(edit self) -> Lookup {
+    now = Clock.monotonic()
+    started = @started else now
+    @started = started
+    at = now - started
+    examined = FileInfo.stat.calls.size
+    slowdown = @slowdown_at(at, examined)
+    @readings.push(Reading { at, examined })
+
+    usual = if @rush_from <= at < @rush_until { calm_nanos * 5 } else { calm_nanos }
+    by_chance = Random.below(@scatter + 1)
+    Lookup { time: usual * (100 + slowdown) / 100 * (100 + by_chance) / 100, reach: :disk }
+  }
+}
+
+// In percent. It follows the walker's rate over the last 50 ms or so.
+fn FakeServer.slowdown_at(self, at: Duration, examined: Int) -> Int {
+  doubling_rate = @doubling_rate else return 0
+  earlier = @readings.last_where(reading => at - reading.at >= 50ms) else return 0
+  if at < @feels_walker_from { return 0 }
+  (examined - earlier.examined) * 1000 * 100 / (at - earlier.at).ms() / doubling_rate
+}
+
+// The walker's average rate between two times, pauses included.
+pub fn rate_between(readings: [Reading], from: Duration, to: Duration) -> Int {
+  first = readings.first_where(reading => reading.at >= from) else panic("the walk was too short")
+  last = readings.first_where(reading => reading.at >= to) else panic("the walk was too short")
+  (last.examined - first.examined) * 1000 / (last.at - first.at).ms()
+}

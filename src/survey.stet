@@ -1,0 +1,139 @@
+// Runs a walk in rounds: a stretch of work, a pause, a verdict on the two, and a new pace.
+import grants
+import io
+import tasks
+import ./ceiling { Ceiling, PerSecond }
+import ./inventory { Inventory }
+import ./judge { Judge, Percent, Trial }
+import ./lookups { Lookup, Lookups }
+import ./metronome { Metronome }
+import ./pace { Pace }
+import ./sampler { Sampler, Timing }
+import ./walker { Walker }
+
+const max_lookups_per_second = 50
+
+// A stretch and a pause last long enough for about this many lookups.
+const lookups_per_stretch = 60
+const lookups_per_pause = 15
+
+// A pause's lookups wait this long, for what the walker has set going to die down.
+const settling_time = 100ms
+
+// The walk and the lookups each need at least one operation a second.
+pub type TotalCeiling = Int where it >= 2
+
+pub data Settings { folder: Path, ceiling: TotalCeiling, max_slowdown: Percent }
+
+pub type Failure = cannot_start(io.Error) | output_lost(io.Error)
+
+pub type Survey {
+  pub readonly inventory: Inventory,
+  walker: Walker,
+  ceiling: Ceiling,
+  pace: Pace,
+  judge: Judge,
+  sampler: Sampler,
+}
+
+// Returns the walk's share of the ceiling, and the lookups'.
+fn split_ceiling(total: TotalCeiling) -> (PerSecond, PerSecond) {
+  claim result.0 + result.1 == total
+
+  for_lookups = (total / 5).clamp(1, max_lookups_per_second)
+  (total - for_lookups, for_lookups)
+}
+
+pub fn Survey.new(settings: Settings) -> Survey {
+  (for_walk, for_lookups) = split_ceiling(settings.ceiling)
+  Survey {
+    inventory: Inventory.new(),
+    walker: Walker.new(settings.folder),
+    ceiling: Ceiling.new(for_walk),
+    pace: Pace.new(for_walk),
+    judge: Judge.new(settings.max_slowdown),
+    sampler: Sampler.new(for_lookups),
+  }
+}
+
+pub fn Survey.run(edit self, top: grants.Readable) {
+  // This opens the folder, so that a wrong one is reported at once.
+  _ = @try_step()
+
+  var before = @pause(top)
+  loop {
+    (working, achieved) = @stretch(top)
+    if @walker.is_finished() { return }
+
+    after = @pause(top)
+    verdict = @judge.decide(Trial { before, working, after })
+    @pace.adjust(verdict, achieved, is_behind: false)
+    before = after
+  }
+}
+
+fn look_up(top: grants.Readable, delay: Duration) -> Lookup {
+  :ok(lookup) = Lookups.time(top, [], delay) else panic("the lookups' process gave no answer")
+  lookup
+}
+
+fn Survey.pause(edit self, top: grants.Readable) -> Timing {
+  _ = Timer.sleep(settling_time)
+  until = Clock.monotonic() + @sampler.interval() * lookups_per_pause
+  @sampler.sample(until, delay => look_up(top, delay))
+}
+
+// Works while lookups are timed. Returns their timing, and the rate that the work reached.
+fn Survey.stretch(edit self, top: grants.Readable) -> (Timing, Size) {
+  length = @sampler.interval() * lookups_per_stretch
+  until = Clock.monotonic() + length
+  lent = copy @sampler
+  var operations = 0, failure: Failure? = none
+  (_, (sampler, timing)) = tasks.race(
+    () => operations = @work(until) catch e {
+      failure = e
+      0
+    },
+    () => {
+      var used = copy lent
+      taken = used.sample(until, delay => look_up(top, delay))
+      (used, taken)
+    },
+  )
+
+  @sampler = sampler
+  if failure is some(e) { fail e }
+  @write_inventory()
+  (timing, (operations * 1000).ceil_div(length.ms()))
+}
+
+// Walks at the current pace until the time comes. Returns the number of operations.
+fn Survey.work(edit self, until: MonotonicTime) -> Size {
+  var metronome = Metronome.new(@pace.rate, Clock.monotonic()), operations = 0
+  while not @walker.is_finished() and tasks.yield_now() {
+    now = Clock.monotonic()
+    if now >= until { break }
+
+    due = max(metronome.next_beat(), @ceiling.opens_at())
+    if now < due {
+      _ = Timer.sleep(min(due, until) - now)
+    } else if @try_step() {
+      metronome.beat(now)
+      operations += 1
+      if @inventory.should_write() { @write_inventory() }
+    }
+  }
+
+  operations
+}
+
+// Does one operation, unless the ceiling forbids it.
+fn Survey.try_step(edit self) -> Bool {
+  outcome = @ceiling.run(() => @walker.step()) catch e { fail Failure.cannot_start(e) }
+  if outcome is some(finding) { @inventory.add(finding) }
+  outcome is not none
+}
+
+fn Survey.write_inventory(edit self) {
+  tasks.uncanceled(forever, () => @inventory.write()) catch e { fail Failure.output_lost(e) }
+}

@@ -1,0 +1,60 @@
+// These tests walk one huge folder on a model of a server, in simulated time.
+import sim
+import system { FakeDisk, FakeStdout }
+import ./fake_server { FakeLookups, FakeServer, Server, rate_between }
+
+with Fs, Disk, FileInfo, FileControl = FakeDisk.new(),
+  Server = FakeServer {},
+  Lookups = FakeLookups {},
+  Stdout = FakeStdout.new()
+
+const usual = Settings { folder: "top", ceiling: 300, max_slowdown: 20 }
+
+fn survey_of(files: Int, settings: Settings = usual) -> Survey {
+  sim.set_max_delay(0ms)
+  for number in 0..files { Fs.write_file("top/{number}", "") }
+  var survey = Survey.new(settings)
+  survey.run(grants.readable("top"))
+  expect survey.inventory.listed == files
+  survey
+}
+
+test "on a calm server it rises to its ceiling" {
+  survey = survey_of(2000)
+  expect survey.pace.rate == 250
+  expect 170 <= rate_between(Server.readings, 2s, 8400ms) <= 200  // A quarter of it is pauses.
+}
+
+test "in the middle of a folder, it slows to a rate that the server can bear" {
+  Server.doubling_rate = 400  // So its limit is reached at 80 operations a second.
+  Server.feels_walker_from = 5s
+  _ = survey_of(4000)
+  expect rate_between(Server.readings, 1s, 5s) >= 150
+  expect 30 <= rate_between(Server.readings, 12s, 40s) <= 60
+}
+
+test "it keeps its pace through a rush that isn't its doing" {
+  Server.rush_from = 5s
+  Server.scatter = 100
+  _ = survey_of(6000)
+  expect rate_between(Server.readings, 10s, 26s) >= 170
+}
+
+test "it gives way if it makes a rush worse" {
+  Server.rush_from = 5s
+  Server.doubling_rate = 400
+  Server.feels_walker_from = 5s
+  _ = survey_of(3000)
+  expect rate_between(Server.readings, 12s, 30s) <= 60
+}
+
+test "the walk and the lookups together stay under the ceiling" {
+  total: TotalCeiling = each(2, 9, 60)
+  _ = survey_of(total * 8, Settings { ..usual, ceiling: total })
+  for index, first in Server.readings {
+    for offset, last in Server.readings[index..] {
+      if last.at - first.at > 1s { break }
+      expect offset + 1 + last.examined - first.examined <= total
+    }
+  }
+}
