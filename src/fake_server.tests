@@ -6,7 +6,7 @@ import ./lookups { Lookup, Lookups }
 const calm_nanos = 1_000_000
 
 // What the server saw at one lookup. `examined` counts the walker's entries so far.
-pub data Reading { at: Duration, examined: Int }
+pub data Reading { at: Duration, examined: Int, target: Text }
 
 pub shared type FakeServer {
   pub doubling_rate: Int? = none,  // at this rate, the walker makes lookups take twice as long
@@ -14,33 +14,37 @@ pub shared type FakeServer {
   pub rush_from: Duration = forever,  // in a rush, lookups take five times as long
   pub rush_until: Duration = forever,
   pub scatter: Int = 0,  // lookups take up to this many percent longer, by chance
+  pub loses_reference_at: Duration? = none,  // from then on, the first reference is missing
   pub readings: List<Reading> = [],
   pub started: MonotonicTime? = none,
 }
 
 pub port Server {
-  answer() -> Lookup
+  answer(target: Str) -> Lookup
 }
 
 // A shared fake can't wait, so this one does the waiting, and then asks the server.
 pub data FakeLookups {}
 
 pub FakeLookups is Lookups {
-  fn time(self, _place: grants.Readable, _below: [u8], delay: Duration) -> Lookups.time {
+  fn time(self, _place: grants.Readable, below: [u8], delay: Duration) -> Lookups.time {
     _ = tasks.sleep(delay)
-    :ok(Server.answer())
+    :ok(Server.answer(below.utf8_lossy()))
   }
 }
 
 pub FakeServer is Server {
-  fn answer(edit self) -> Lookup {
+  fn answer(edit self, target: Str) -> Lookup {
     now = Clock.monotonic()
     started = @started else now
     @started = started
     at = now - started
     examined = FileInfo.stat.calls.size
     slowdown = @slowdown_at(at, examined)
-    @readings.push(Reading { at, examined })
+    @readings.push(Reading { at, examined, target })
+    if at >= (@loses_reference_at else forever) and target == @readings[0].target {
+      return Lookup { time: 1000, reach: :nothing }
+    }
 
     usual = if @rush_from <= at < @rush_until { calm_nanos * 5 } else { calm_nanos }
     by_chance = Random.below(@scatter + 1)

@@ -22,7 +22,8 @@ claim before Walker.step(_) { priority.lower called }
 data Options {
   folder: cli.File,
   ceiling: TotalCeiling = 1000,  // the most operations in any one second
-  max_slowdown: Percent = 20,    // by how many percent it may slow the reference lookups
+  max_slowdown: Percent = 20,  // by how many percent it may slow the reference lookups
+  reference: cli.File?,  // a file on the disk to protect, in place of one that the walk finds
 }
 
 Options is cli.Cli { folder as "FOLDER" }
@@ -33,9 +34,11 @@ fn run(options: Options) -> u8 {
     folder: options.folder.path(),
     ceiling: options.ceiling,
     max_slowdown: options.max_slowdown,
+    has_named_reference: options.reference is not none,
   })
 
-  survey.run(grants.readable(options.folder.path()))
+  named = options.reference else options.folder
+  survey.run(grants.readable(options.folder.path()), grants.readable(named.path()))
   if survey.inventory.unreadable > 0 { 1 } else { 0 }
 }
 
@@ -44,6 +47,7 @@ fn main() -> u8 {
   run(options) catch e {
     match e {
       :cannot_start(cause) => io.report(2, "yieldwalk: {cause}")
+      :bad_reference => io.report(2, "yieldwalk: the reference can't be opened")
       :output_lost(cause) => io.report(3, "yieldwalk: the inventory is incomplete: {cause}")
     }
   }

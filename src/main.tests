@@ -59,3 +59,11 @@ test "it warns if it can't lower its priority, and goes on" {
     expect result.stderr.contains("can't lower its disk priority")
   })
 }
+
+test "it can't start without its reference" {
+  with_tool(() => {
+    Server.loses_reference_at = 0s
+    expect run_command("top --reference gone")
+      == CommandResult { exit_code: 2, stderr: "yieldwalk: the reference can't be opened\n" }
+  })
+}

@@ -8,6 +8,7 @@ import ./judge { Judge, Percent, Trial }
 import ./lookups { Lookup, Lookups }
 import ./metronome { Metronome }
 import ./pace { Pace }
+import ./reference { Reference, Target }
 import ./sampler { Sampler, Timing }
 import ./walker { Walker }
 
@@ -23,9 +24,14 @@ const settling_time = 100ms
 // The walk and the lookups each need at least one operation a second.
 pub type TotalCeiling = Int where it >= 2
 
-pub data Settings { folder: Path, ceiling: TotalCeiling, max_slowdown: Percent }
+pub data Settings {
+  folder: Path,
+  ceiling: TotalCeiling,
+  max_slowdown: Percent,
+  has_named_reference: Bool = false,
+}
 
-pub type Failure = cannot_start(io.Error) | output_lost(io.Error)
+pub type Failure = cannot_start(io.Error) | bad_reference | output_lost(io.Error)
 
 pub type Survey {
   pub readonly inventory: Inventory,
@@ -34,6 +40,7 @@ pub type Survey {
   pace: Pace,
   judge: Judge,
   sampler: Sampler,
+  reference: Reference,
 }
 
 // Returns the walk's share of the ceiling, and the lookups'.
@@ -53,41 +60,74 @@ pub fn Survey.new(settings: Settings) -> Survey {
     pace: Pace.new(for_walk),
     judge: Judge.new(settings.max_slowdown),
     sampler: Sampler.new(for_lookups),
+    reference: Reference.new(settings.has_named_reference),
   }
 }
 
-pub fn Survey.run(edit self, top: grants.Readable) {
+// `top` and `named` let the lookups read the folder, and the reference that the user named.
+pub fn Survey.run(edit self, top: grants.Readable, named: grants.Readable) {
   // This opens the folder, so that a wrong one is reported at once.
   _ = @try_step()
 
-  var before = @pause(top)
+  var before = @pause(top, named)
+  if before.reach is :nothing { fail Failure.bad_reference }
   loop {
-    (working, achieved) = @stretch(top)
+    (working, achieved) = @stretch(top, named)
     if @walker.is_finished() { return }
 
-    after = @pause(top)
-    verdict = @judge.decide(Trial { before, working, after })
-    @pace.adjust(verdict, achieved, is_behind: false)
-    before = after
+    after = @pause(top, named)
+    @learn_from(Trial { before, working, after }, achieved)
+    before = if @review_reference(after) { @pause(top, named) } else { after }
   }
 }
 
-fn look_up(top: grants.Readable, delay: Duration) -> Lookup {
-  :ok(lookup) = Lookups.time(top, [], delay) else panic("the lookups' process gave no answer")
+fn Survey.learn_from(edit self, trial: Trial, achieved: Size) {
+  // If the reference was lost along the way, its times can't be compared.
+  if trial.before.reach != trial.after.reach { return }
+
+  @pace.adjust(@judge.decide(trial), achieved, is_behind: false)
+}
+
+// Returns true if the lookups have moved to another reference.
+fn Survey.review_reference(edit self, latest: Timing) -> Bool {
+  was_named = @reference.target is :named
+  if not @reference.review(is_lost: latest.reach is :nothing) { return false }
+  if was_named {
+    Log.line("yieldwalk: the reference is gone, so it will choose its own")
+  }
+
+  @judge.forget()
+  true
+}
+
+fn look_up(
+  target: Target,
+  top: grants.Readable,
+  named: grants.Readable,
+  delay: Duration,
+) -> Lookup {
+  answer = match target {
+    :named => Lookups.time(named, [], delay)
+    :top_folder => Lookups.time(top, [], delay)
+    :found(file) => Lookups.time(top, file.path, delay)
+  }
+
+  :ok(lookup) = answer else panic("the lookups' process gave no answer")
   lookup
 }
 
-fn Survey.pause(edit self, top: grants.Readable) -> Timing {
+fn Survey.pause(edit self, top: grants.Readable, named: grants.Readable) -> Timing {
   _ = Timer.sleep(settling_time)
   until = Clock.monotonic() + @sampler.interval() * lookups_per_pause
-  @sampler.sample(until, delay => look_up(top, delay))
+  @sampler.sample(until, delay => look_up(@reference.target, top, named, delay))
 }
 
 // Works while lookups are timed. Returns their timing, and the rate that the work reached.
-fn Survey.stretch(edit self, top: grants.Readable) -> (Timing, Size) {
+fn Survey.stretch(edit self, top: grants.Readable, named: grants.Readable) -> (Timing, Size) {
   length = @sampler.interval() * lookups_per_stretch
   until = Clock.monotonic() + length
   lent = copy @sampler
+  target = copy @reference.target
   var operations = 0, failure: Failure? = none
   (_, (sampler, timing)) = tasks.race(
     () => operations = @work(until) catch e {
@@ -96,7 +136,7 @@ fn Survey.stretch(edit self, top: grants.Readable) -> (Timing, Size) {
     },
     () => {
       var used = copy lent
-      taken = used.sample(until, delay => look_up(top, delay))
+      taken = used.sample(until, delay => look_up(target, top, named, delay))
       (used, taken)
     },
   )
@@ -130,8 +170,10 @@ fn Survey.work(edit self, until: MonotonicTime) -> Size {
 // Does one operation, unless the ceiling forbids it.
 fn Survey.try_step(edit self) -> Bool {
   outcome = @ceiling.run(() => @walker.step()) catch e { fail Failure.cannot_start(e) }
-  if outcome is some(finding) { @inventory.add(finding) }
-  outcome is not none
+  finding = outcome else return false
+  @inventory.add(finding)
+  @reference.consider(finding)
+  true
 }
 
 fn Survey.write_inventory(edit self) {

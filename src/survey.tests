@@ -14,8 +14,8 @@ fn survey_of(files: Int, settings: Settings = usual) -> Survey {
   sim.set_max_delay(0ms)
   for number in 0..files { Fs.write_file("top/{number}", "") }
   var survey = Survey.new(settings)
-  survey.run(grants.readable("top"))
-  expect survey.inventory.listed == files
+  survey.run(grants.readable("top"), grants.readable("named"))
+  expect survey.inventory.listed == Fs.files.size
   survey
 }
 
@@ -57,4 +57,11 @@ test "the walk and the lookups together stay under the ceiling" {
       expect offset + 1 + last.examined - first.examined <= total
     }
   }
+}
+
+test "when the named reference is lost, it carries on with a file of its own" {
+  for number in 0..1500 { Fs.write_file("top/{number}", "soup") }
+  Server.loses_reference_at = 3s
+  _ = survey_of(0, Settings { ..usual, has_named_reference: true })
+  expect Server.readings.last()?.target != ""
 }
