@@ -6,6 +6,7 @@ import ./ceiling { Ceiling }
 import ./judge { Percent }
 import ./lookups { Lookups }
 import ./priority
+import ./report
 import ./survey { Settings, Survey, TotalCeiling }
 import ./walker { Walker }
 
@@ -28,6 +29,12 @@ data Options {
 
 Options is cli.Cli { folder as "FOLDER" }
 
+fn print_account(survey: Survey) {
+  io.print_error(report.outcome(survey.inventory, survey.account.elapsed()))
+  io.print_error(report.delays(survey.account))
+  if report.caveat(survey.reach) is some(caveat) { io.print_error(caveat) }
+}
+
 fn run(options: Options) -> u8 {
   priority.lower()
   var survey = Survey.new(Settings {
@@ -39,6 +46,7 @@ fn run(options: Options) -> u8 {
 
   named = options.reference else options.folder
   survey.run(grants.readable(options.folder.path()), grants.readable(named.path()))
+  print_account(survey)
   if survey.inventory.unreadable > 0 { 1 } else { 0 }
 }
 

@@ -17,6 +17,8 @@ test "each entry is a line of JSON" {
   with_tool(() => {
     result = run_command("top")
     expect result.exit_code == 0
+    expect result.stderr.starts_with("Complete: listed 3 entries in 0.4s.\nWhere the time went:\n")
+    expect result.stderr.contains("     0.4s  pausing to measure\n")
     expect result.stdout.lines() == [
       `{"path":"menu","kind":"file","size":4,"modified":1803891599}`,
       `{"path":"orders","kind":"folder","size":4096,"modified":1803891599}`,
@@ -32,6 +34,7 @@ test "a folder that can't be read is named, and the exit code is 1" {
     expect result.exit_code == 1
     expect result.stdout.contains(`{"path":"orders/\"1\"\n","error":"denied"}`)
     expect result.stderr.contains(`yieldwalk: can't read "orders/\x221\x22\x0a": access is denied`)
+    expect result.stderr.contains("INCOMPLETE: listed 3 entries in 0.4s. 1 couldn't be read.")
   })
 }
 

@@ -1,4 +1,5 @@
 // How fast the walker goes, in operations per second, and how that follows each verdict.
+import ./account { Cause }
 import ./ceiling { PerSecond }
 import ./judge { Verdict }
 
@@ -12,6 +13,7 @@ const careful_rise = 2
 pub type Pace {
   pub readonly highest: PerSecond,
   pub readonly rate: Int,
+  held_by: Cause = :speeding_up,
   calm_rate: PerSecond,        // the rate when the server was last calm
   harmful_rate: Size? = none,  // the last rate that surely went over the limit
 }
@@ -33,6 +35,7 @@ pub fn Pace.adjust(edit self, verdict: Verdict, achieved: Size, is_behind: Bool)
   claim if not verdict.is_over_limit { @rate >= old @rate }
   claim if verdict is :clear | :seeing { @rate >= 1 }
 
+  @held_by = next_restraint(@held_by, verdict, is_behind)
   tried = min(@rate, achieved)
   match verdict {
     :causing => {
@@ -51,6 +54,19 @@ pub fn Pace.adjust(edit self, verdict: Verdict, achieved: Size, is_behind: Bool)
       @calm_rate = @rate
     }
   }
+}
+
+// Why the walker waits between operations.
+pub fn Pace.restraint(self) -> Cause {
+  if @rate == @highest { :ceiling } else { @held_by }
+}
+
+// The climb back after a cut is put down to that cut.
+table next_restraint(last: Cause, verdict: Verdict, is_behind: Bool) -> Cause {
+  _             | :causing or :suspected or :near_limit | _     => :own_slowdown
+  _             | :seeing                               | false => :other_slowdown
+  :own_slowdown | _                                     | _     => :own_slowdown
+  _             | _                                     | _     => :speeding_up
 }
 
 // Just below a rate that did harm, it creeps, so that it seldom goes over the limit again.

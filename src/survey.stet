@@ -2,10 +2,11 @@
 import grants
 import io
 import tasks
+import ./account { Account }
 import ./ceiling { Ceiling, PerSecond }
 import ./inventory { Inventory }
 import ./judge { Judge, Percent, Trial }
-import ./lookups { Lookup, Lookups }
+import ./lookups { Lookup, Lookups, Reach }
 import ./metronome { Metronome }
 import ./pace { Pace }
 import ./reference { Reference, Target }
@@ -35,6 +36,8 @@ pub type Failure = cannot_start(io.Error) | bad_reference | output_lost(io.Error
 
 pub type Survey {
   pub readonly inventory: Inventory,
+  pub readonly account: Account,
+  pub readonly reach: Reach = :nothing,  // that of the last lookup
   walker: Walker,
   ceiling: Ceiling,
   pace: Pace,
@@ -55,6 +58,7 @@ pub fn Survey.new(settings: Settings) -> Survey {
   (for_walk, for_lookups) = split_ceiling(settings.ceiling)
   Survey {
     inventory: Inventory.new(),
+    account: Account.new(Clock.monotonic()),
     walker: Walker.new(settings.folder),
     ceiling: Ceiling.new(for_walk),
     pace: Pace.new(for_walk),
@@ -85,7 +89,9 @@ fn Survey.learn_from(edit self, trial: Trial, achieved: Size) {
   // If the reference was lost along the way, its times can't be compared.
   if trial.before.reach != trial.after.reach { return }
 
-  @pace.adjust(@judge.decide(trial), achieved, is_behind: false)
+  verdict = @judge.decide(trial)
+  @account.count_round(verdict)
+  @pace.adjust(verdict, achieved, is_behind: false)
 }
 
 // Returns true if the lookups have moved to another reference.
@@ -119,7 +125,9 @@ fn look_up(
 fn Survey.pause(edit self, top: grants.Readable, named: grants.Readable) -> Timing {
   _ = Timer.sleep(settling_time)
   until = Clock.monotonic() + @sampler.interval() * lookups_per_pause
-  @sampler.sample(until, delay => look_up(@reference.target, top, named, delay))
+  timing = @sampler.sample(until, delay => look_up(@reference.target, top, named, delay))
+  @account.charge(:measuring, Clock.monotonic())
+  timing
 }
 
 // Works while lookups are timed. Returns their timing, and the rate that the work reached.
@@ -142,6 +150,8 @@ fn Survey.stretch(edit self, top: grants.Readable, named: grants.Readable) -> (T
   )
 
   @sampler = sampler
+  @reach = timing.reach
+  @account.charge(:measuring, Clock.monotonic())
   if failure is some(e) { fail e }
   @write_inventory()
   (timing, (operations * 1000).ceil_div(length.ms()))
@@ -157,6 +167,7 @@ fn Survey.work(edit self, until: MonotonicTime) -> Size {
     due = max(metronome.next_beat(), @ceiling.opens_at())
     if now < due {
       _ = Timer.sleep(min(due, until) - now)
+      @account.charge(@pace.restraint(), Clock.monotonic())
     } else if @try_step() {
       metronome.beat(now)
       operations += 1
@@ -173,9 +184,11 @@ fn Survey.try_step(edit self) -> Bool {
   finding = outcome else return false
   @inventory.add(finding)
   @reference.consider(finding)
+  @account.charge(:working, Clock.monotonic())
   true
 }
 
 fn Survey.write_inventory(edit self) {
   tasks.uncanceled(forever, () => @inventory.write()) catch e { fail Failure.output_lost(e) }
+  @account.charge(:writing, Clock.monotonic())
 }

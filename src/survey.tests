@@ -1,6 +1,7 @@
 // These tests walk one huge folder on a model of a server, in simulated time.
 import sim
 import system { FakeDisk, FakeStdout }
+import ./account { Cause }
 import ./fake_server { FakeLookups, FakeServer, Server, rate_between }
 
 with Fs, Disk, FileInfo, FileControl = FakeDisk.new(),
@@ -13,9 +14,12 @@ const usual = Settings { folder: "top", ceiling: 300, max_slowdown: 20 }
 fn survey_of(files: Int, settings: Settings = usual) -> Survey {
   sim.set_max_delay(0ms)
   for number in 0..files { Fs.write_file("top/{number}", "") }
+  started = Clock.monotonic()
   var survey = Survey.new(settings)
   survey.run(grants.readable("top"), grants.readable("named"))
   expect survey.inventory.listed == Fs.files.size
+  expect Cause.all.sum(cause => survey.account.spent(cause).micros())
+    == (Clock.monotonic() - started).micros()
   survey
 }
 
@@ -23,21 +27,24 @@ test "on a calm server it rises to its ceiling" {
   survey = survey_of(2000)
   expect survey.pace.rate == 250
   expect 170 <= rate_between(Server.readings, 2s, 8400ms) <= 200  // A quarter of it is pauses.
+  expect survey.account.spent(:ceiling) > 6s and survey.account.spent(:own_slowdown) == 0s
 }
 
 test "in the middle of a folder, it slows to a rate that the server can bear" {
   Server.doubling_rate = 400  // So its limit is reached at 80 operations a second.
   Server.feels_walker_from = 5s
-  _ = survey_of(4000)
+  survey = survey_of(4000)
   expect rate_between(Server.readings, 1s, 5s) >= 150
   expect 30 <= rate_between(Server.readings, 12s, 40s) <= 60
+  expect survey.account.spent(:own_slowdown) > 30s
 }
 
 test "it keeps its pace through a rush that isn't its doing" {
   Server.rush_from = 5s
   Server.scatter = 100
-  _ = survey_of(6000)
+  survey = survey_of(6000)
   expect rate_between(Server.readings, 10s, 26s) >= 170
+  expect survey.account.rounds_with(:seeing) > 12 and survey.account.rounds_with(:causing) == 0
 }
 
 test "it gives way if it makes a rush worse" {

@@ -1,0 +1,39 @@
+// Where the walk's time went, and what each round's verdict was.
+import ./judge { Verdict }
+
+pub table Cause  | text: Str {
+  working        | "reading folders"
+  writing        | "writing the inventory"
+  measuring      | "pausing to measure"
+  speeding_up    | "waiting, while working up to speed"
+  ceiling        | "waiting, at the ceiling"
+  own_slowdown   | "waiting, to keep my own slowdown under the limit"
+  other_slowdown | "waiting, so as not to speed up in someone else's slowdown"
+}
+
+pub type Account {
+  pub readonly started: MonotonicTime,
+  pub readonly until: MonotonicTime,
+  micros: Map<Cause, Int> = Map(),
+  rounds: Map<Verdict, Int> = Map(),
+}
+  // Every microsecond is put down to exactly one cause.
+  claim @micros.values().sum() == (@until - @started).micros()
+
+pub fn Account.new(now: MonotonicTime) -> Account { Account { started: now, until: now } }
+
+// Puts the time since the last charge down to this cause.
+pub fn Account.charge(edit self, cause: Cause, now: MonotonicTime) {
+  claim @until == now and @started == old @started
+
+  @micros[cause] = (@micros.get(cause) else 0) + (now - @until).micros()
+  @until = now
+}
+
+pub fn Account.count_round(edit self, verdict: Verdict) { @rounds.increment(verdict) }
+
+pub fn Account.elapsed(self) -> Duration { @until - @started }
+
+pub fn Account.spent(self, cause: Cause) -> Duration { (@micros.get(cause) else 0) * 1us }
+
+pub fn Account.rounds_with(self, verdict: Verdict) -> Int { @rounds.get(verdict) else 0 }

@@ -1,0 +1,48 @@
+// The words that the walker prints about itself.
+import ./account { Account, Cause }
+import ./inventory { Inventory }
+import ./judge { Verdict }
+import ./lookups { Reach }
+
+pub fn time_text(time: Duration) -> Text {
+  seconds = time.seconds()
+  if time < 1m { return "{seconds}.{time.ms() % 1000 / 100}s" }
+  if time < 1h { return "{seconds / 60}m{(seconds % 60).zero_pad(2)}s" }
+  "{seconds / 3600}h{(seconds / 60 % 60).zero_pad(2)}m"
+}
+
+expect time_text(59_990ms) == "59.9s"
+  and time_text(61s) == "1m01s"
+  and time_text(25h + 5m) == "25h05m"
+
+pub fn outcome(inventory: Inventory, elapsed: Duration) -> Text {
+  state = if inventory.unreadable > 0 { "INCOMPLETE" } else { "Complete" }
+  var text =
+    "{state}: listed {inventory.listed.with_noun("entry", "entries")} in {time_text(elapsed)}."
+  if inventory.unreadable > 0 { text.add(" {inventory.unreadable} couldn't be read.") }
+  if inventory.vanished > 0 { text.add(" {inventory.vanished} vanished during the walk.") }
+  text
+}
+
+pub fn delays(account: Account) -> Text {
+  var lines: List<Text> = ["Where the time went:"]
+  for cause in Cause.all {
+    spent = account.spent(cause)
+    if spent > 0s { lines.push("{time_text(spent).pad_start(9)}  {cause.text}") }
+  }
+
+  verdicts = Verdict.all.filter(verdict => account.rounds_with(verdict) > 0)
+  if not verdicts.is_empty() { lines.push("Rounds:") }
+  for verdict in verdicts {
+    lines.push("{"{account.rounds_with(verdict)}".pad_start(9)}  {verdict.text}")
+  }
+
+  lines.join("\n")
+}
+
+// Says how much the verdicts are worth, if the lookups couldn't feel the disk.
+pub table caveat(reach: Reach) -> Str? {
+  :disk      => none
+  :name_only => "The last lookups didn't reach the disk, so they may have missed a slowdown there."
+  :nothing   => "The last lookups found nothing, so they may have missed a slowdown."
+}
