@@ -16,11 +16,11 @@ pub table Verdict | is_over_limit: Bool | text: Str {
   causing         | true                | "causing a slowdown over the limit"
 }
 
-// Lookups that take this many times as long as in the calmest recent pause show a slowdown.
+// Lookups that take this many times as long as in the calmest recent round show a slowdown.
 const disturbed_factor = 2
 
-// A slowdown that outlasts this many pauses, some ten minutes, is taken as the new normal.
-const remembered_pauses = 400
+// A slowdown that outlasts this many rounds, some ten minutes, is taken as the new normal.
+const remembered_rounds = 400
 
 // The limit in the user's words: lookups took over `limit` percent longer than in the pauses.
 pub spec fn exceeds(trial: Trial, limit: Int) -> Bool {
@@ -55,7 +55,8 @@ pub fn verdict_on(trial: Trial, limit: Percent, calmest: Nanos) -> Verdict {
   }
 
   if slowdown * 4 / 3 > limit { return :near_limit }
-  if trial.after.mean > calmest * disturbed_factor { :seeing } else { :clear }
+  paused = (trial.before.mean + trial.after.mean) / 2
+  if paused > calmest * disturbed_factor { :seeing } else { :clear }
 }
 
 // Remembers how quick the server is when it's calm.
@@ -67,9 +68,11 @@ pub fn Judge.decide(edit self, trial: Trial) -> Verdict {
   claim result.is_over_limit == exceeds(trial, @limit)
   claim @limit == old @limit
 
-  if @pauses.size == remembered_pauses { @pauses.pop_front() }
-  @pauses.push_back(trial.before.mean)
-  var calmest = trial.before.mean
+  if @pauses.size == remembered_rounds { @pauses.pop_front() }
+
+  // A round counts by its slower pause, so that one lucky pause doesn't make all others look slow.
+  var calmest = max(trial.before.mean, trial.after.mean)
+  @pauses.push_back(calmest)
   for pause in @pauses { calmest = min(calmest, pause) }
   verdict_on(trial, @limit, calmest)
 }

@@ -40,6 +40,13 @@ test "the most extreme times and limits are judged" {
 test "a slowdown that lasts becomes the new normal" {
   var judge = Judge.new(20)
   expect judge.decide(trial_of(1000, 1000, 1000)) == :clear
-  for _ in 1..remembered_pauses { expect judge.decide(trial_of(5000, 5000, 5000)) == :seeing }
+  for _ in 1..remembered_rounds { expect judge.decide(trial_of(5000, 5000, 5000)) == :seeing }
   expect judge.decide(trial_of(5000, 5000, 5000)) == :clear
+}
+
+test "one lucky pause doesn't set the standard" {
+  var judge = Judge.new(20)
+  _ = judge.decide(trial_of(250, 180, 110))
+  _ = judge.decide(trial_of(110, 180, 250))
+  expect judge.decide(trial_of(250, 250, 250)) == :clear
 }
