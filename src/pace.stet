@@ -9,13 +9,18 @@ const starting_rate = 200
 const bold_rise = 25
 const careful_rise = 2
 
+// A harmful rate is forgotten after this many rounds. A neighbor's burst can look like the walker's
+// doing, and if such verdicts lasted, each would push the rate lower for good.
+const wary_rounds = 12
+
 // A rate of 0 is a rest, for when even one operation a second is too much.
 pub type Pace {
   pub readonly highest: PerSecond,
   pub readonly rate: Int,
   held_by: Cause = :speeding_up,
-  calm_rate: PerSecond,        // the rate when the server was last calm
-  harmful_rate: Size? = none,  // the last rate that surely went over the limit
+  calm_rate: PerSecond,    // the highest rate that it has risen to on a calm server
+  harmful_rate: Size = 0,  // the last rate that surely went over the limit
+  wary_rounds_left: Size = 0,
 }
   claim 0 <= @rate <= @highest
 
@@ -36,10 +41,12 @@ pub fn Pace.adjust(edit self, verdict: Verdict, achieved: Size, is_behind: Bool)
   claim if verdict is :clear | :seeing { @rate >= 1 }
 
   @held_by = next_restraint(@held_by, verdict, is_behind)
+  if @wary_rounds_left > 0 { @wary_rounds_left -= 1 }
   tried = min(@rate, achieved)
   match verdict {
     :causing => {
       @harmful_rate = tried
+      @wary_rounds_left = wary_rounds
       @rate = tried / 2
     }
     :suspected => @rate = tried * 85 / 100
@@ -51,7 +58,7 @@ pub fn Pace.adjust(edit self, verdict: Verdict, achieved: Size, is_behind: Bool)
     }
     :clear => {
       @rate = @raised(tried, @rise_from(tried))
-      @calm_rate = @rate
+      @calm_rate = max(@calm_rate, @rate)
     }
   }
 }
@@ -71,11 +78,7 @@ table next_restraint(last: Cause, verdict: Verdict, is_behind: Bool) -> Cause {
 
 // Just below a rate that did harm, it creeps, so that it seldom goes over the limit again.
 fn Pace.rise_from(self, tried: Size) -> Size {
-  if @harmful_rate is some(harmful) and harmful * 3 / 4 <= tried <= harmful {
-    careful_rise
-  } else {
-    bold_rise
-  }
+  if @wary_rounds_left > 0 and tried >= @harmful_rate * 3 / 4 { careful_rise } else { bold_rise }
 }
 
 fn Pace.raised(self, tried: Size, percent: Size) -> PerSecond {

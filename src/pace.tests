@@ -40,3 +40,19 @@ test "a rate that wasn't reached isn't built on, and a cut starts from the one t
   pace.adjust(:causing, achieved: 50, is_behind: true)
   expect pace.rate == 25
 }
+
+// On a shared host, a neighbor's burst sometimes falls within a stretch, and looks like the
+// walker's.
+test "now and then being blamed for a neighbor doesn't grind it down" {
+  var verdicts: List<Verdict> = [:clear, :clear, :clear, :clear, :clear, :clear, :clear, :clear]
+  for round in 1..=400 {
+    verdicts.push(match round % 20 {
+      1 => :causing
+      6 | 12 => :suspected
+      2 | 7 | 15 => :clear
+      else => :seeing
+    })
+  }
+
+  expect rates_after(verdicts).last() == 1000
+}
