@@ -25,6 +25,7 @@ data Options {
   ceiling: TotalCeiling = 1000,  // the most operations in any one second
   max_slowdown: Percent = 20,  // by how many percent it may slow the reference lookups
   reference: cli.File?,  // a file on the disk to protect, in place of one that the walk finds
+  progress_every: Duration = 5s,  // the least time between two lines of progress
 }
 
 Options is cli.Cli { folder as "FOLDER" }
@@ -41,6 +42,7 @@ fn run(options: Options) -> u8 {
     folder: options.folder.path(),
     ceiling: options.ceiling,
     max_slowdown: options.max_slowdown,
+    progress_every: options.progress_every,
     has_named_reference: options.reference is not none,
   })
 

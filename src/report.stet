@@ -1,19 +1,43 @@
 // The words that the walker prints about itself.
+import time
 import ./account { Account, Cause }
 import ./inventory { Inventory }
 import ./judge { Verdict }
 import ./lookups { Reach }
 
-pub fn time_text(time: Duration) -> Text {
-  seconds = time.seconds()
-  if time < 1m { return "{seconds}.{time.ms() % 1000 / 100}s" }
-  if time < 1h { return "{seconds / 60}m{(seconds % 60).zero_pad(2)}s" }
+pub fn time_text(span: Duration) -> Text {
+  seconds = span.seconds()
+  if span < 1m { return "{seconds}.{span.ms() % 1000 / 100}s" }
+  if span < 1h { return "{seconds / 60}m{(seconds % 60).zero_pad(2)}s" }
   "{seconds / 3600}h{(seconds / 60 % 60).zero_pad(2)}m"
 }
 
 expect time_text(59_990ms) == "59.9s"
   and time_text(61s) == "1m01s"
   and time_text(25h + 5m) == "25h05m"
+
+// Where the walk stands after a round.
+pub data Progress {
+  elapsed: Duration,
+  listed: Int,
+  rate: Int,
+  verdict: Verdict,
+  slowdown: Int,
+  time_left: Duration?,
+}
+
+pub fn progress(at: Progress, now: Moment) -> Text {
+  estimate = if at.time_left is some(left) {
+    finish = Moment.from_seconds((now + left).seconds())
+    "about {time_text(left)} left, until {time.time_of_day(finish)} UTC"
+  } else {
+    "no end in sight"
+  }
+
+  sign = if at.slowdown < 0 { "" } else { "+" }
+  "{time_text(at.elapsed)}: {at.listed.with_commas()} listed; {estimate}; "
+    + "lookups {sign}{at.slowdown}%, {at.verdict.text}; pace {at.rate.with_commas()}/s"
+}
 
 pub fn outcome(inventory: Inventory, elapsed: Duration) -> Text {
   state = if inventory.unreadable > 0 { "INCOMPLETE" } else { "Complete" }

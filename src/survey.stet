@@ -4,12 +4,14 @@ import io
 import tasks
 import ./account { Account }
 import ./ceiling { Ceiling, PerSecond }
+import ./forecast { Forecast }
 import ./inventory { Inventory }
 import ./judge { Judge, Percent, Trial }
 import ./lookups { Lookup, Lookups, Reach }
 import ./metronome { Metronome }
 import ./pace { Pace }
 import ./reference { Reference, Target }
+import ./report { Progress }
 import ./sampler { Sampler, Timing }
 import ./walker { Walker }
 
@@ -29,6 +31,7 @@ pub data Settings {
   folder: Path,
   ceiling: TotalCeiling,
   max_slowdown: Percent,
+  progress_every: Duration = forever,
   has_named_reference: Bool = false,
 }
 
@@ -44,6 +47,9 @@ pub type Survey {
   judge: Judge,
   sampler: Sampler,
   reference: Reference,
+  forecast: Forecast,
+  progress_every: Duration,
+  next_progress: Duration = 0s,  // counted from the start
 }
 
 // Returns the walk's share of the ceiling, and the lookups'.
@@ -65,6 +71,8 @@ pub fn Survey.new(settings: Settings) -> Survey {
     judge: Judge.new(settings.max_slowdown),
     sampler: Sampler.new(for_lookups),
     reference: Reference.new(settings.has_named_reference),
+    forecast: Forecast.new(Clock.monotonic()),
+    progress_every: settings.progress_every,
   }
 }
 
@@ -89,9 +97,24 @@ fn Survey.learn_from(edit self, trial: Trial, achieved: Size) {
   // If the reference was lost along the way, its times can't be compared.
   if trial.before.reach != trial.after.reach { return }
 
+  time_left = @forecast.update(Clock.monotonic(), @walker.operations, @walker.operations_left())
   verdict = @judge.decide(trial)
   @account.count_round(verdict)
   @pace.adjust(verdict, achieved, is_behind: false)
+  @print_progress(Progress {
+    elapsed: @account.elapsed(),
+    listed: @inventory.listed,
+    rate: @pace.rate,
+    verdict,
+    slowdown: trial.slowdown(),
+    time_left,
+  })
+}
+
+fn Survey.print_progress(edit self, progress: Progress) {
+  if progress.elapsed < @next_progress { return }
+  @next_progress = progress.elapsed + @progress_every
+  io.print_error(report.progress(progress, Clock.now()))
 }
 
 // Returns true if the lookups have moved to another reference.

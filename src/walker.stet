@@ -7,6 +7,7 @@
 import io
 import system { FsError, OpenFile }
 import unix { Metadata }
+import ./forecast { Branch }
 
 // The system refuses a path of about 4,096 bytes. So a folder that's this far below the last anchor
 // becomes one, and a tree of any depth needs only a few open folders.
@@ -29,9 +30,12 @@ type Anchor { folder: OpenFile, prefix_size: Size }
 type Level {
   prefix_size: Size,
   subfolders: List<List<u8>> = [],  // those still to walk, with the next one last
+  entered: Int = 0,                 // how many subfolders the walk has gone into
+  examined_at: Int = 0,             // the count of operations when the folder's own names were done
 }
 
 pub type Walker {
+  pub readonly operations: Int = 0,
   top: Path,
   stage: Stage = :opening_top,
   prefix: List<u8> = [],  // the current folder's path and a slash, or nothing for the top
@@ -39,6 +43,8 @@ pub type Walker {
   names: List<List<u8>> = [],  // those still to examine, with the next one last
   levels: List<Level> = [Level { prefix_size: 0 }],
   anchors: List<Anchor> = [],
+  folders_entered: Int = 0,
+  likely_subfolders: Int = 0,  // as the current folder's listing says, for the estimate
 }
 
 pub fn Walker.new(top: Path) -> Walker { Walker { top } }
@@ -58,6 +64,7 @@ pub fn Walker.step(edit self) -> Finding {
     :finished => panic("the walk is over")
   }
 
+  @operations += 1
   if @stage is :examining and @names.is_empty() { @move_on() }
   finding
 }
@@ -94,6 +101,7 @@ fn Walker.read_names(edit self) -> Finding {
   finding: Finding = match FileInfo.read_names(folder, false) {
     :ok(batch) if not batch.is_empty() => {
       for entry in batch { @names.push(entry.name) }
+      @likely_subfolders += batch.count(entry => entry.kind is :folder)
       return :nothing
     }
     :ok(_) => :nothing
@@ -139,12 +147,16 @@ fn Walker.examine_next(edit self) -> Finding {
 // Leaves the current folder, and chooses the next one to open.
 fn Walker.move_on(edit self) {
   @levels[@levels.size - 1].subfolders.reverse()
+  @levels[@levels.size - 1].examined_at = @operations
+  @likely_subfolders = 0
   if @folder.take() is some(folder) and @needs_anchor() {
     @anchors.push(Anchor { folder, prefix_size: @prefix.size })
   }
 
   while edit @levels.last() is some(level) {
     if level.subfolders.pop() is some(name) {
+      level.entered += 1
+      @folders_entered += 1
       @prefix.truncate(level.prefix_size)
       @prefix.extend(name)
       @prefix.push('/')
@@ -163,4 +175,27 @@ fn Walker.move_on(edit self) {
 fn Walker.needs_anchor(self) -> Bool {
   anchor = @anchors.last() else return true
   @prefix.size - anchor.prefix_size >= anchor_spacing
+}
+
+// A guess, since folders that haven't been opened may hold anything.
+pub fn Walker.operations_left(self) -> F64 {
+  var branches = @levels.map(level => if level.entered == 0 {
+    Branch { entered: 0, waiting: max(@likely_subfolders, level.subfolders.size), spent: 0 }
+  } else {
+    Branch {
+      entered: level.entered,
+      waiting: level.subfolders.size,
+      spent: @operations - level.examined_at,
+    }
+  })
+
+  // Nothing is known yet of a folder that has given no names, so it counts as still waiting.
+  if @stage is :opening | :reading and @names.is_empty() and branches.size > 1 {
+    branches.truncate(branches.size - 1)
+    edit parent = branches[branches.size - 1]
+    parent.entered -= 1
+    parent.waiting += 1
+  }
+
+  forecast.operations_left(branches, @names.size, @folders_entered)
 }

@@ -89,6 +89,23 @@ test "names that were read before a failure are still listed" {
   expect found == ["unread .: other", "a"]
 }
 
+test "in an even tree, the estimate is close from the first leaf on" {
+  for i in 0..5 {
+    for j in 0..5 {
+      for k in 0..40 { add_files(["{i}/{j}/{k}"]) }
+    }
+  }
+
+  var walker = Walker.new("top"), totals = List<F64>()
+  while not walker.is_finished() {
+    if walker.step() is :entry(_, details) and details.kind is :file {
+      totals.push(F64(walker.operations) + walker.operations_left())
+    }
+  }
+
+  for total in totals { expect (total / F64(walker.operations) - 1.0).abs() < 0.01 }
+}
+
 table Name {
   a
   b
