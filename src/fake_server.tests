@@ -24,11 +24,13 @@ pub port Server {
 }
 
 // A shared fake can't wait, so this one does the waiting, and then asks the server.
-pub data FakeLookups {}
+pub data FakeLookups {
+  fixed_delay: Duration? = none,  // in place of the random one, for tests of exact times
+}
 
 pub FakeLookups is Lookups {
   fn time(self, _place: grants.Readable, below: [u8], delay: Duration) -> Lookups.time {
-    _ = tasks.sleep(delay)
+    _ = tasks.sleep(@fixed_delay else delay)
     :ok(Server.answer(below.utf8_lossy()))
   }
 }

@@ -54,3 +54,10 @@ pub fn Forecast.update(edit self, now: MonotonicTime, done: Int, left: F64) -> D
   seconds = left * (now - earliest.at).float_seconds() / F64(done - earliest.operations)
   if seconds > 365.0 * 24h.float_seconds() { none } else { Duration.from_float_seconds(seconds) }
 }
+
+// Whether the walk is likely to miss a deadline that's counted from its start.
+pub fn is_behind(deadline: Duration?, elapsed: Duration, time_left: Duration?) -> Bool {
+  allowed = deadline else return false
+  left = time_left else return true
+  elapsed + left > allowed
+}

@@ -19,19 +19,26 @@ claim before Lookups.time(_, _, _) inside Ceiling.run { not Lookups.time called 
 
 claim before Walker.step(_) { priority.lower called }
 
+type Deadline = Duration where it > 0s, "has to be in the future"
+
 // Lists everything below FOLDER, a line of JSON for each entry, and stays out of the server's way.
 data Options {
   folder: cli.File,
   ceiling: TotalCeiling = 1000,  // the most operations in any one second
   max_slowdown: Percent = 20,  // by how many percent it may slow the reference lookups
+  deadline: Deadline?,  // how long it should take, such as 20m. The limits above come first
   reference: cli.File?,  // a file on the disk to protect, in place of one that the walk finds
   progress_every: Duration = 5s,  // the least time between two lines of progress
 }
 
 Options is cli.Cli { folder as "FOLDER" }
 
-fn print_account(survey: Survey) {
+fn print_account(survey: Survey, deadline: Deadline?) {
   io.print_error(report.outcome(survey.inventory, survey.account.elapsed()))
+  if deadline is some(allowed) {
+    io.print_error(report.against_deadline(allowed, survey.account.elapsed()))
+  }
+
   io.print_error(report.delays(survey.account))
   if report.caveat(survey.reach) is some(caveat) { io.print_error(caveat) }
 }
@@ -42,13 +49,14 @@ fn run(options: Options) -> u8 {
     folder: options.folder.path(),
     ceiling: options.ceiling,
     max_slowdown: options.max_slowdown,
+    deadline: options.deadline,
     progress_every: options.progress_every,
     has_named_reference: options.reference is not none,
   })
 
   named = options.reference else options.folder
   survey.run(grants.readable(options.folder.path()), grants.readable(named.path()))
-  print_account(survey)
+  print_account(survey, options.deadline)
   if survey.inventory.unreadable > 0 { 1 } else { 0 }
 }
 

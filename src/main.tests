@@ -1,11 +1,13 @@
 // These tests run the real main on a simulated machine.
 import exec { Script }
+import sim
 import server/scenarios { CommandResult, main_host, run_command, start_command }
 import ./fake_server { FakeLookups, FakeServer, Server }
 
-with scenarios, Server = FakeServer {}, Lookups = FakeLookups {}
+with scenarios, Server = FakeServer {}, Lookups = FakeLookups { fixed_delay: 10ms }
 
 fn with_tool(scene: fn()) {
+  sim.set_max_delay(0ms)
   files: [(Str, [u8])] = [("top/menu", "soup"), ("top/orders/\"1\"\n", "")]
   scenarios.run(main, autostart: false, files: files, () => {
     Exec.register("ionice", Script {})
@@ -20,9 +22,9 @@ test "each entry is a line of JSON" {
     expect result.stderr.starts_with("Complete: listed 3 entries in 0.4s.\nWhere the time went:\n")
     expect result.stderr.contains("     0.4s  pausing to measure\n")
     expect result.stdout.lines() == [
-      `{"path":"menu","kind":"file","size":4,"modified":1803891599}`,
-      `{"path":"orders","kind":"folder","size":4096,"modified":1803891599}`,
-      `{"path":"orders/\"1\"\n","kind":"file","size":0,"modified":1803891599}`,
+      `{"path":"menu","kind":"file","size":4,"modified":1803891600}`,
+      `{"path":"orders","kind":"folder","size":4096,"modified":1803891600}`,
+      `{"path":"orders/\"1\"\n","kind":"file","size":0,"modified":1803891600}`,
     ]
   })
 }
@@ -85,5 +87,33 @@ test "a longer walk has a running estimate" {
       "4.0s: 473 listed; about 4.4s left, until 09:00:08 UTC; lookups +0%, clear; pace 200/s",
     ]
     expect lines.has("Complete: listed 1,003 entries in 7.4s.")
+  })
+}
+
+test "it warns of a deadline that it will miss, and still finishes" {
+  with_tool(() => {
+    add_files(1000)
+    late = run_command("top --ceiling 250 --deadline 5s")
+    expect late.exit_code == 0 and late.stdout.lines().size == 1003
+    expect late.stderr.lines()[0].contains("UTC, past the deadline;")
+    expect late.stderr.contains("It missed its deadline by 2.4s.")
+
+    timely = run_command("top --ceiling 250 --deadline 1m").stderr
+    expect timely.contains("It met its deadline, with 52.5s to spare.")
+    expect not timely.contains("past the deadline")
+  })
+}
+
+test "a limit that makes no sense is refused" {
+  option = each("--ceiling 1", "--max-slowdown 0", "--deadline 0s")
+  with_tool(() => expect run_command("top {option}").exit_code == 2)
+}
+
+test "the largest limits are accepted" {
+  most = Int.max_value()
+  with_tool(() => {
+    add_files(600)
+    expect run_command("top --ceiling {most} --max-slowdown {most} --deadline 99999999h").exit_code
+      == 0
   })
 }

@@ -24,6 +24,7 @@ pub data Progress {
   verdict: Verdict,
   slowdown: Int,
   time_left: Duration?,
+  is_behind: Bool,
 }
 
 pub fn progress(at: Progress, now: Moment) -> Text {
@@ -34,8 +35,9 @@ pub fn progress(at: Progress, now: Moment) -> Text {
     "no end in sight"
   }
 
+  warning = if at.is_behind { ", past the deadline" } else { "" }
   sign = if at.slowdown < 0 { "" } else { "+" }
-  "{time_text(at.elapsed)}: {at.listed.with_commas()} listed; {estimate}; "
+  "{time_text(at.elapsed)}: {at.listed.with_commas()} listed; {estimate}{warning}; "
     + "lookups {sign}{at.slowdown}%, {at.verdict.text}; pace {at.rate.with_commas()}/s"
 }
 
@@ -46,6 +48,14 @@ pub fn outcome(inventory: Inventory, elapsed: Duration) -> Text {
   if inventory.unreadable > 0 { text.add(" {inventory.unreadable} couldn't be read.") }
   if inventory.vanished > 0 { text.add(" {inventory.vanished} vanished during the walk.") }
   text
+}
+
+pub fn against_deadline(deadline: Duration, elapsed: Duration) -> Text {
+  if elapsed <= deadline {
+    return "It met its deadline, with {time_text(deadline - elapsed)} to spare."
+  }
+
+  "It missed its deadline by {time_text(elapsed - deadline)}."
 }
 
 pub fn delays(account: Account) -> Text {

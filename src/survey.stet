@@ -31,6 +31,7 @@ pub data Settings {
   folder: Path,
   ceiling: TotalCeiling,
   max_slowdown: Percent,
+  deadline: Duration? = none,  // counted from the start
   progress_every: Duration = forever,
   has_named_reference: Bool = false,
 }
@@ -48,6 +49,7 @@ pub type Survey {
   sampler: Sampler,
   reference: Reference,
   forecast: Forecast,
+  deadline: Duration?,
   progress_every: Duration,
   next_progress: Duration = 0s,  // counted from the start
 }
@@ -72,6 +74,7 @@ pub fn Survey.new(settings: Settings) -> Survey {
     sampler: Sampler.new(for_lookups),
     reference: Reference.new(settings.has_named_reference),
     forecast: Forecast.new(Clock.monotonic()),
+    deadline: settings.deadline,
     progress_every: settings.progress_every,
   }
 }
@@ -94,13 +97,17 @@ pub fn Survey.run(edit self, top: grants.Readable, named: grants.Readable) {
 }
 
 fn Survey.learn_from(edit self, trial: Trial, achieved: Size) {
-  // If the reference was lost along the way, its times can't be compared.
-  if trial.before.reach != trial.after.reach { return }
+  // Whatever the deadline, a round that went over the limit is followed by a slower one, or a rest.
+  claim if judge.exceeds(trial, old @judge.limit) { @pace.rate < old @pace.rate or @pace.rate == 0 }
+
+  // If the reference was lost along the way, quick lookups are no reason to speed up.
+  if trial.before.reach != trial.after.reach and trial.slowdown() <= @judge.limit { return }
 
   time_left = @forecast.update(Clock.monotonic(), @walker.operations, @walker.operations_left())
+  is_behind = forecast.is_behind(@deadline, @account.elapsed(), time_left)
   verdict = @judge.decide(trial)
   @account.count_round(verdict)
-  @pace.adjust(verdict, achieved, is_behind: false)
+  @pace.adjust(verdict, achieved, is_behind)
   @print_progress(Progress {
     elapsed: @account.elapsed(),
     listed: @inventory.listed,
@@ -108,6 +115,7 @@ fn Survey.learn_from(edit self, trial: Trial, achieved: Size) {
     verdict,
     slowdown: trial.slowdown(),
     time_left,
+    is_behind,
   })
 }
 

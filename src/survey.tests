@@ -72,3 +72,17 @@ test "when the named reference is lost, it carries on with a file of its own" {
   _ = survey_of(0, Settings { ..usual, has_named_reference: true })
   expect Server.readings.last()?.target != ""
 }
+
+test "a hopeless deadline doesn't get it past the slowdown limit" {
+  Server.doubling_rate = 400
+  _ = survey_of(2500, Settings { ..usual, deadline: 1s })
+  expect rate_between(Server.readings, 8s, 35s) <= 60
+}
+
+test "in someone else's rush, it only speeds up for a deadline" {
+  deadline = each(5s, 1h)
+  Server.rush_from = 2s
+  survey = survey_of(4000, Settings { ..usual, ceiling: 550, deadline })
+  expect survey.pace.rate == if deadline == 5s { 500 } else { 250 }
+  expect (survey.account.spent(:other_slowdown) > 0s) == (deadline == 1h)
+}
