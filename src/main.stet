@@ -2,12 +2,13 @@
 import cli
 import grants
 import io
+import sockets
 import ./ceiling { Ceiling }
 import ./judge { Percent }
 import ./lookups { Lookups }
 import ./priority
 import ./report
-import ./survey { Settings, Survey, TotalCeiling }
+import ./survey { Failure, Settings, Survey, TotalCeiling }
 import ./walker { Walker }
 
 // Only the walker and the lookups reach files, and both only read. Starting ionice counts as a use.
@@ -34,8 +35,8 @@ data Options {
 Options is cli.Cli { folder as "FOLDER" }
 
 fn print_account(survey: Survey, deadline: Deadline?) {
-  io.print_error(report.outcome(survey.inventory, survey.account.elapsed()))
-  if deadline is some(allowed) {
+  io.print_error(report.outcome(survey.inventory, survey.account.elapsed(), survey.is_finished()))
+  if survey.is_finished() and deadline is some(allowed) {
     io.print_error(report.against_deadline(allowed, survey.account.elapsed()))
   }
 
@@ -57,16 +58,22 @@ fn run(options: Options) -> u8 {
   named = options.reference else options.folder
   survey.run(grants.readable(options.folder.path()), grants.readable(named.path()))
   print_account(survey, options.deadline)
-  if survey.inventory.unreadable > 0 { 1 } else { 0 }
+  if survey.is_finished() and survey.inventory.unreadable == 0 { 0 } else { 1 }
+}
+
+fn report_failure(failure: Failure) -> u8 {
+  match failure {
+    :cannot_start(cause) => io.report(2, "yieldwalk: {cause}")
+    :bad_reference => io.report(2, "yieldwalk: the reference can't be opened")
+    :output_lost(cause) => io.report(3, "yieldwalk: the inventory is incomplete: {cause}")
+  }
 }
 
 fn main() -> u8 {
   options = cli.read<Options>("yieldwalk") catch e { return cli.report(e) }
-  run(options) catch e {
-    match e {
-      :cannot_start(cause) => io.report(2, "yieldwalk: {cause}")
-      :bad_reference => io.report(2, "yieldwalk: the reference can't be opened")
-      :output_lost(cause) => io.report(3, "yieldwalk: the inventory is incomplete: {cause}")
-    }
-  }
+  (exit_code, received) =
+    sockets.until_signal([:int, :term, :hup], 5s, () => run(options) catch e { report_failure(e) })
+
+  if received is some(signal) { Signals.exit_with_signal(signal) }
+  exit_code
 }

@@ -1,6 +1,7 @@
 // These tests run the real main on a simulated machine.
 import exec { Script }
 import sim
+import tasks
 import server/scenarios { CommandResult, main_host, run_command, start_command }
 import ./fake_server { FakeLookups, FakeServer, Server }
 
@@ -115,5 +116,21 @@ test "the largest limits are accepted" {
     add_files(600)
     expect run_command("top --ceiling {most} --max-slowdown {most} --deadline 99999999h").exit_code
       == 0
+  })
+}
+
+test "when it's stopped, it hands over what it has, and says that it's incomplete" {
+  stop_after = each(50ms, 1s, 1800ms, 3s)
+  with_tool(() => {
+    add_files(1000)
+    process = start_command("top --deadline 1h")
+    _ = tasks.sleep(stop_after)
+    process.signal(:term)
+    expect process.wait_for_exit(200ms) == 143
+
+    listed = process.stdout().lines().size
+    expect process.stderr().contains("INCOMPLETE: listed {listed} entries")
+    expect process.stderr().contains("It was stopped early.")
+    expect not process.stderr().contains("met its deadline")
   })
 }

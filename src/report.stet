@@ -41,10 +41,11 @@ pub fn progress(at: Progress, now: Moment) -> Text {
     + "lookups {sign}{at.slowdown}%, {at.verdict.text}; pace {at.rate.with_commas()}/s"
 }
 
-pub fn outcome(inventory: Inventory, elapsed: Duration) -> Text {
-  state = if inventory.unreadable > 0 { "INCOMPLETE" } else { "Complete" }
+pub fn outcome(inventory: Inventory, elapsed: Duration, is_finished: Bool) -> Text {
+  state = if is_finished and inventory.unreadable == 0 { "Complete" } else { "INCOMPLETE" }
   var text =
     "{state}: listed {inventory.listed.with_noun("entry", "entries")} in {time_text(elapsed)}."
+  if not is_finished { text.add(" It was stopped early.") }
   if inventory.unreadable > 0 { text.add(" {inventory.unreadable} couldn't be read.") }
   if inventory.vanished > 0 { text.add(" {inventory.vanished} vanished during the walk.") }
   text

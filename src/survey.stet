@@ -79,6 +79,9 @@ pub fn Survey.new(settings: Settings) -> Survey {
   }
 }
 
+pub fn Survey.is_finished(self) -> Bool { @walker.is_finished() }
+
+// Walks until the tree is done or the task is canceled. Either way, all that was found is written.
 // `top` and `named` let the lookups read the folder, and the reference that the user named.
 pub fn Survey.run(edit self, top: grants.Readable, named: grants.Readable) {
   // This opens the folder, so that a wrong one is reported at once.
@@ -91,6 +94,8 @@ pub fn Survey.run(edit self, top: grants.Readable, named: grants.Readable) {
     if @walker.is_finished() { return }
 
     after = @pause(top, named)
+    if tasks.is_canceled() { return }
+
     @learn_from(Trial { before, working, after }, achieved)
     before = if @review_reference(after) { @pause(top, named) } else { after }
   }
