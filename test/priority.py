@@ -11,6 +11,11 @@ try:
     assert walk.stdout.readline()
     assert os.getpriority(os.PRIO_PROCESS, walk.pid) == 19
     assert subprocess.check_output(["ionice", "-p", str(walk.pid)]) == b"idle\n"
+
+    # The lookups' process has to wait as the server's own work does.
+    [helper] = open(f"/proc/{walk.pid}/task/{walk.pid}/children").read().split()
+    assert os.getpriority(os.PRIO_PROCESS, int(helper)) == os.getpriority(os.PRIO_PROCESS, 0)
+    assert subprocess.check_output(["ionice", "-p", helper]) == subprocess.check_output(["ionice"])
 finally:
     walk.kill()
     walk.wait()
