@@ -12,7 +12,7 @@ import ./survey { Failure, Settings, Survey, TotalCeiling }
 import ./walker { Walker }
 
 // Only the walker and the lookups reach files, and both only read. Starting ionice counts as a use.
-claim never uses files except [Walker.step, Lookups.time, priority.enter_idle_disk_class]
+claim never uses files except [Walker.step, Lookups.time, priority.lower_disk_priority]
 
 // Each of their operations is let through by a ceiling, on its own.
 claim before Walker.step(_) inside Ceiling.run { not Walker.step called }

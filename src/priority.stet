@@ -8,12 +8,15 @@ pub fn lower() {
     Log.line("yieldwalk: can't lower its processor priority: {reason.name}")
   }
 
-  if not enter_idle_disk_class() {
+  lower_disk_priority() catch _ {
     Log.line("yieldwalk: can't lower its disk priority: ionice is missing, or failed")
   }
 }
 
-fn enter_idle_disk_class() -> Bool {
-  ionice = exec.run("ionice -c 3 -p {Process.pid()}", timeout: 30s) catch _ { return false }
-  ionice.output_if_ok() is not none
+// This is the lowest ordinary level, and not the idle class. On a busy disk an idle read can wait
+// for seconds, with its folder locked against anyone who wants to add a file there. Whoever has
+// chosen the idle class anyway keeps it.
+fn lower_disk_priority() {
+  if exec.output("ionice -p {Process.pid()}", timeout: 30s).trim() == "idle" { return }
+  _ = exec.output("ionice -c 2 -n 7 -p {Process.pid()}", timeout: 30s)
 }

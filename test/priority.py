@@ -10,7 +10,7 @@ walk = subprocess.Popen([os.environ["PROGRAM"], "top"], stdout=subprocess.PIPE)
 try:
     assert walk.stdout.readline()
     assert os.getpriority(os.PRIO_PROCESS, walk.pid) == 19
-    assert subprocess.check_output(["ionice", "-p", str(walk.pid)]) == b"idle\n"
+    assert subprocess.check_output(["ionice", "-p", str(walk.pid)]) == b"best-effort: prio 7\n"
 
     # The lookups' process has to wait as the server's own work does.
     [helper] = open(f"/proc/{walk.pid}/task/{walk.pid}/children").read().split()
