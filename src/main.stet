@@ -65,6 +65,8 @@ fn report_failure(failure: Failure) -> u8 {
   match failure {
     :cannot_start(cause) => io.report(2, "yieldwalk: {cause}")
     :bad_reference => io.report(2, "yieldwalk: the reference can't be opened")
+    :cannot_measure =>
+      io.report(3, "yieldwalk: the inventory is incomplete: a lookup got no answer")
     :output_lost(cause) => io.report(3, "yieldwalk: the inventory is incomplete: {cause}")
   }
 }

@@ -4,6 +4,7 @@ import sim
 import tasks
 import server/scenarios { CommandResult, main_host, run_command, start_command }
 import ./fake_server { FakeLookups, FakeServer, Server }
+import ./lookups { Lookup }
 
 with scenarios, Server = FakeServer {}, Lookups = FakeLookups { fixed_delay: 10ms }
 
@@ -132,5 +133,46 @@ test "when it's stopped, it hands over what it has, and says that it's incomplet
     expect process.stderr().contains("INCOMPLETE: listed {listed} entries")
     expect process.stderr().contains("It was stopped early.")
     expect not process.stderr().contains("met its deadline")
+  })
+}
+
+test "the inventory is the same whatever the pacing" {
+  options = each("--ceiling 2", "--ceiling 37 --deadline 1s", "--max-slowdown 1")
+  with_tool(() => {
+    add_files(400)
+    expected = run_command("top").stdout
+    expect expected.lines().size == 403
+
+    Server.doubling_rate = 100
+    Server.scatter = 300
+    process = start_command("top {options}")
+    expect process.wait_for_exit(24h) == 0
+    expect process.stdout() == expected
+  })
+}
+
+test "whatever fails, nothing is listed twice, and only a whole inventory is called complete" {
+  with_tool(() => {
+    whole = run_command("top").stdout
+    result = simulate(() => run_command("top"))
+    lines = result.stdout.lines()
+    expect Set.of(lines).size == lines.size
+    if result.exit_code == 0 or result.stderr.contains("Complete") { expect result.stdout == whole }
+  })
+}
+
+test "if it can't measure, it doesn't walk on blind" {
+  answered = each(0, 20)
+  with_tool(() => {
+    add_files(1000)
+    for _ in 0..answered {
+      Lookups.time.answer_next(:ok(Lookup { time: 1000, reach: :disk }))
+    }
+
+    Lookups.time.answer_next(:malformed)
+    expect run_command("top") == CommandResult {
+      exit_code: 3,
+      stderr: "yieldwalk: the inventory is incomplete: a lookup got no answer\n",
+    }
   })
 }

@@ -19,7 +19,11 @@ pub fn Sampler.interval(self) -> Duration { 1s / @ceiling.limit }
 
 // Takes one lookup, and then more until the time comes or the task is canceled. `look_up` is given
 // the delay.
-pub fn Sampler.sample(edit self, until: MonotonicTime, look_up: fn(Duration) -> Lookup) -> Timing {
+pub fn Sampler.sample<E>(
+  edit self,
+  until: MonotonicTime,
+  look_up: fn(Duration) -> Lookup fails E,
+) -> Timing {
   var taken = List<Lookup>()
   loop {
     // The lookup that's still out when the time comes may be the slowest, so it's never dropped.
@@ -31,7 +35,7 @@ pub fn Sampler.sample(edit self, until: MonotonicTime, look_up: fn(Duration) -> 
   summarize(taken)
 }
 
-fn Sampler.take_one(edit self, look_up: fn(Duration) -> Lookup) -> Lookup {
+fn Sampler.take_one<E>(edit self, look_up: fn(Duration) -> Lookup fails E) -> Lookup {
   delay = Random.below(max_delay.micros()) * 1us
   loop {
     if @ceiling.run(() => look_up(delay)) is some(lookup) { return lookup }

@@ -36,7 +36,7 @@ pub data Settings {
   has_named_reference: Bool = false,
 }
 
-pub type Failure = cannot_start(io.Error) | bad_reference | output_lost(io.Error)
+pub type Failure = cannot_start(io.Error) | bad_reference | cannot_measure | output_lost(io.Error)
 
 pub type Survey {
   pub readonly inventory: Inventory,
@@ -154,7 +154,7 @@ fn look_up(
     :found(file) => Lookups.time(top, file.path, delay)
   }
 
-  :ok(lookup) = answer else panic("the lookups' process gave no answer")
+  :ok(lookup) = answer else fail Failure.cannot_measure
   lookup
 }
 
@@ -173,18 +173,22 @@ fn Survey.stretch(edit self, top: grants.Readable, named: grants.Readable) -> (T
   lent = copy @sampler
   target = copy @reference.target
   var operations = 0, failure: Failure? = none
-  (_, (sampler, timing)) = tasks.race(
+  (_, sampled) = tasks.race(
     () => operations = @work(until) catch e {
       failure = e
       0
     },
     () => {
       var used = copy lent
-      taken = used.sample(until, delay => look_up(target, top, named, delay))
-      (used, taken)
+      taken = used.sample(until, delay => look_up(target, top, named, delay)) catch _ {
+        return none
+      }
+
+      some((used, taken))
     },
   )
 
+  (sampler, timing) = sampled else fail Failure.cannot_measure
   @sampler = sampler
   @reach = timing.reach
   @account.charge(:measuring, Clock.monotonic())

@@ -55,6 +55,8 @@ pub fn Walker.is_finished(self) -> Bool { @stage is :finished }
 pub fn Walker.step(edit self) -> Finding {
   claim Disk.open.calls.size + FileInfo.read_names.calls.size + FileInfo.stat.calls.size <= 1
   claim never uses files except [Disk.open, FileInfo.read_names, FileInfo.stat]
+  claim before Disk.open(_, mode, _) { mode is :read }
+  claim before FileInfo.stat(_, follow) { not follow }
 
   finding = match @stage {
     :opening_top => @open_top()
