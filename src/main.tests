@@ -85,8 +85,8 @@ test "a longer walk has a running estimate" {
     add_files(1000)
     lines = run_command("top --ceiling 250 --progress-every 2s").stderr.lines()
     expect lines[..2] == [
-      "2.0s: 233 listed; about 6.3s left, until 09:00:08 UTC; lookups +0%, clear; pace 200/s",
-      "4.0s: 473 listed; about 4.4s left, until 09:00:08 UTC; lookups +0%, clear; pace 200/s",
+      "2.0s: 233 listed; about 6.3s left, until 09:00:08 UTC; disk lookups +0%, clear; pace 200/s",
+      "4.0s: 473 listed; about 4.4s left, until 09:00:08 UTC; disk lookups +0%, clear; pace 200/s",
     ]
     expect lines.has("Complete: listed 1,003 entries in 7.4s.")
   })

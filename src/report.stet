@@ -23,6 +23,7 @@ pub data Progress {
   rate: Int,
   verdict: Verdict,
   slowdown: Int,
+  reach: Reach,
   time_left: Duration?,
   is_behind: Bool,
 }
@@ -36,9 +37,10 @@ pub fn progress(at: Progress, now: Moment) -> Text {
   }
 
   warning = if at.is_behind { ", past the deadline" } else { "" }
+  lookups = if at.reach is :disk { "disk lookups" } else { "name lookups" }
   sign = if at.slowdown < 0 { "" } else { "+" }
   "{time_text(at.elapsed)}: {at.listed.with_commas()} listed; {estimate}{warning}; "
-    + "lookups {sign}{at.slowdown}%, {at.verdict.text}; pace {at.rate.with_commas()}/s"
+    + "{lookups} {sign}{at.slowdown}%, {at.verdict.text}; pace {at.rate.with_commas()}/s"
 }
 
 pub fn outcome(inventory: Inventory, elapsed: Duration, is_finished: Bool) -> Text {

@@ -119,6 +119,7 @@ fn Survey.learn_from(edit self, trial: Trial, achieved: Size) {
     rate: @pace.rate,
     verdict,
     slowdown: trial.slowdown(),
+    reach: trial.working.reach,
     time_left,
     is_behind,
   })
