@@ -4,7 +4,11 @@
 SPEC.md is a short brief, so these were decided here.
 
 - **What is an operation?** Opening a folder, reading one batch of its names, examining one entry, or
-  one reference lookup. Lookups count against the ceiling too. Closing a file and printing don't.
+  one reference lookup. One may take a few system calls. Lookups count against the ceiling too.
+  Closing a file and printing don't.
+- **May a lookup read a file?** It reads one block and throws it away, since looking up a name is
+  answered from memory and wouldn't feel a busy disk. To keep it from reading any file, name a folder
+  as the reference.
 - **What is the slowdown limit measured on?** The walker's own share: how much longer the average
   lookup takes while it works than while it pauses. Slowness that's there in the pauses too is
   someone else's, and doesn't count.
@@ -19,3 +23,28 @@ SPEC.md is a short brief, so these were decided here.
 4. It doesn't take the blame for a slowdown that's just as bad while it pauses.
 5. The account of its delays adds up to the time that the walk took.
 6. It changes none of my files, and follows no link out of my folder.
+
+## Other rules
+- Paths are relative to the folder, which isn't listed itself. A folder's entries come in byte order,
+  and then those of each subfolder.
+- A byte of a name that isn't UTF-8 is written as the character U+10FE00 plus that byte, so two names
+  never look the same.
+- An entry that can't be examined has a line with `path` and `error`. A folder that can't be read
+  keeps its own line. Both are named on standard error.
+- An entry that's removed before it's examined isn't listed, and is counted as vanished.
+- The named folder may be a link. The walk enters other disks that are mounted below it, and a
+  reference that it picked follows it there.
+- If the named reference can't be opened at the start, the walk doesn't begin. If it's lost later, the
+  walker says so and picks its own.
+- Reading a folder, or a reference that belongs to someone else, may update its time of access.
+- A fifth of the ceiling, from 1 to 50 a second, is kept for lookups, so the lowest ceiling is 2.
+  Below a ceiling of 250, work and pauses last longer, to get as many lookups.
+- A walk starts at no more than 200 operations a second. For a dozen rounds after causing a slowdown,
+  it only creeps once it's near the pace that did so.
+- Someone else's slowdown is taken as the new normal after 400 rounds, which is about ten minutes.
+- The deadline counts from the start. Missing it doesn't change the exit code.
+- The estimate takes each unopened folder to be like its siblings, so it's rough in an uneven tree.
+- A folder's names are held in memory while it's examined, at about 75 MB for a million.
+- At SIGINT, SIGTERM or SIGHUP it writes what it has and its account, and ends by that signal.
+- If it's started in the idle disk class, it stays there. If it can't lower its priority, it warns and
+  goes on.
