@@ -40,7 +40,7 @@ pub fn Pace.adjust(edit self, verdict: Verdict, achieved: Size, is_behind: Bool)
   claim if not verdict.is_over_limit { @rate >= old @rate }
   claim if verdict is :clear | :seeing { @rate >= 1 }
 
-  @held_by = next_restraint(@held_by, verdict, is_behind)
+  @held_by = next_restraint(@held_by, verdict, is_behind, has_recovered: @rate >= @calm_rate)
   if @wary_rounds_left > 0 { @wary_rounds_left -= 1 }
   tried = min(@rate, achieved)
   match verdict {
@@ -69,11 +69,11 @@ pub fn Pace.restraint(self) -> Cause {
 }
 
 // The climb back after a cut is put down to that cut.
-table next_restraint(last: Cause, verdict: Verdict, is_behind: Bool) -> Cause {
-  _             | :causing or :suspected or :near_limit | _     => :own_slowdown
-  _             | :seeing                               | false => :other_slowdown
-  :own_slowdown | _                                     | _     => :own_slowdown
-  _             | _                                     | _     => :speeding_up
+table next_restraint(last: Cause, verdict: Verdict, is_behind: Bool, has_recovered: Bool) -> Cause {
+  _             | :causing or :suspected or :near_limit | _     | _     => :own_slowdown
+  _             | :seeing                               | false | _     => :other_slowdown
+  :own_slowdown | _                                     | _     | false => :own_slowdown
+  _             | _                                     | _     | _     => :speeding_up
 }
 
 // Just below a rate that did harm, it creeps, so that it seldom goes over the limit again.

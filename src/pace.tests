@@ -56,3 +56,14 @@ test "now and then being blamed for a neighbor doesn't grind it down" {
 
   expect rates_after(verdicts).last() == 1000
 }
+
+test "waiting is put down to a cut only until the rate is back where it was" {
+  var pace = Pace.new(1000)
+  verdicts: [Verdict] = [:suspected, :clear, :clear, :seeing]
+  causes = verdicts.map(verdict => {
+    pace.adjust(verdict, achieved: pace.rate, is_behind: false)
+    pace.restraint()
+  })
+
+  expect causes == [:own_slowdown, :own_slowdown, :speeding_up, :other_slowdown]
+}
