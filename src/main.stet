@@ -15,8 +15,13 @@ import ./walker { Walker }
 claim never uses files except [Walker.step, Lookups.time, priority.lower_disk_priority]
 
 // Each of their operations is let through by a ceiling, on its own.
-claim before Walker.step(_) inside Ceiling.run { not Walker.step called }
-claim before Lookups.time(_, _, _) inside Ceiling.run { not Lookups.time called }
+claim before Walker.step(_) inside Ceiling.run {
+  last Ceiling.allows returned true and not Walker.step called
+}
+
+claim before Lookups.time(_, _, _) inside Ceiling.run {
+  last Ceiling.allows returned true and not Lookups.time called
+}
 
 claim before Walker.step(_) { priority.lower called }
 
