@@ -14,6 +14,11 @@ SPEC.md is a short brief, so these were decided here.
   someone else's, and doesn't count.
 - **What happens when the deadline can't be met?** The walker says so, and finishes late. It doesn't
   stop, since a late inventory seemed more useful than part of one.
+- **Can it pick its own file where the lookups may not read the folder?** No. What their sandbox may
+  read is fixed before the walk begins, so they time the folder's name. README.md says where.
+- **What if they may not read the named reference either,** as with a file in /dev/shm, or the folder
+  itself? If they may read the folder, the walk doesn't begin. If they may not, it goes on with name
+  lookups and says so, provided that the name can be looked up and I may read it.
 
 ## Rules that always hold
 1. The walker never does more operations in any one second than my ceiling, even after a pause.
@@ -23,6 +28,9 @@ SPEC.md is a short brief, so these were decided here.
 4. It doesn't take the blame for a slowdown that's just as bad while it pauses.
 5. The account of its delays adds up to the time that the walk took.
 6. It changes none of my files, and follows no link out of my folder.
+7. Any folder that I can read can be listed, wherever my home folder is.
+8. The part that times the lookups is confined, and can write nothing.
+9. Progress says "disk lookups" only if a file is really being read.
 
 ## Other rules
 - Paths are relative to the folder, which isn't listed itself. A folder's entries come in byte order,

@@ -15,12 +15,13 @@ pub shared type FakeServer {
   pub rush_until: Duration = forever,
   pub scatter: Int = 0,  // lookups take up to this many percent longer, by chance
   pub loses_reference_at: Duration? = none,  // from then on, the first reference is missing
+  pub is_barred: Bool = false,  // the sandbox can open nothing, and can only look up names
   pub readings: List<Reading> = [],
   pub started: MonotonicTime? = none,
 }
 
 pub port Server {
-  answer(target: Str) -> Lookup
+  answer(target: Str, is_by_name: Bool) -> Lookup
 }
 
 // A shared fake can't wait, so this one does the waiting, and then asks the server.
@@ -29,14 +30,20 @@ pub data FakeLookups {
 }
 
 pub FakeLookups is Lookups {
-  fn time(self, _place: grants.Readable, below: [u8], delay: Duration) -> Lookups.time {
+  fn time(
+    self,
+    _place: grants.Readable,
+    below: [u8],
+    delay: Duration,
+    is_by_name: Bool,
+  ) -> Lookups.time {
     _ = tasks.sleep(@fixed_delay else delay)
-    :ok(Server.answer(below.utf8_lossy()))
+    :ok(Server.answer(below.utf8_lossy(), is_by_name))
   }
 }
 
 pub FakeServer is Server {
-  fn answer(edit self, target: Str) -> Lookup {
+  fn answer(edit self, target: Str, is_by_name: Bool) -> Lookup {
     now = Clock.monotonic()
     started = @started else now
     @started = started
@@ -44,13 +51,15 @@ pub FakeServer is Server {
     examined = FileInfo.stat.calls.size
     slowdown = @slowdown_at(at, examined)
     @readings.push(Reading { at, examined, target })
-    if at >= (@loses_reference_at else forever) and target == @readings[0].target {
-      return Lookup { time: 1000, reach: :nothing }
-    }
+    is_lost = at >= (@loses_reference_at else forever) and target == @readings[0].target
+    if is_lost or (@is_barred and not is_by_name) { return Lookup { time: 1000, reach: :nothing } }
 
     usual = if @rush_from <= at < @rush_until { calm_nanos * 5 } else { calm_nanos }
     by_chance = Random.below(@scatter + 1)
-    Lookup { time: usual * (100 + slowdown) / 100 * (100 + by_chance) / 100, reach: :disk }
+    Lookup {
+      time: usual * (100 + slowdown) / 100 * (100 + by_chance) / 100,
+      reach: if is_by_name { :name_only } else { :disk },
+    }
   }
 }
 

@@ -57,11 +57,15 @@ static Reach read_uncached(int file) {
   return pread(file, block, block_size, 0) > 0 ? Reach_disk : Reach_name_only;
 }
 
-static Lookup lookups_time(Text place, Bytes below, Duration delay) {
+static Reach look_up_name(Text place) {
+  return access(place.data, R_OK) == 0 ? Reach_name_only : Reach_nothing;
+}
+
+static Lookup lookups_time(Text place, Bytes below, Duration delay, bool is_by_name) {
   wait_for(delay);
   int64_t began = now_in_nanos();
-  int file = open_reference(place, below);
-  Reach reach = file < 0 ? Reach_nothing : read_uncached(file);
+  int file = is_by_name ? -1 : open_reference(place, below);
+  Reach reach = is_by_name ? look_up_name(place) : file < 0 ? Reach_nothing : read_uncached(file);
   int64_t time = now_in_nanos() - began;
   if (file >= 0) close(file);
 

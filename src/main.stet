@@ -19,7 +19,7 @@ claim before Walker.step(_) inside Ceiling.run {
   last Ceiling.allows returned true and not Walker.step called
 }
 
-claim before Lookups.time(_, _, _) inside Ceiling.run {
+claim before Lookups.time(_, _, _, _) inside Ceiling.run {
   last Ceiling.allows returned true and not Lookups.time called
 }
 
@@ -60,8 +60,11 @@ fn run(options: Options) -> u8 {
     has_named_reference: options.reference is not none,
   })
 
-  named = options.reference else options.folder
-  survey.run(grants.readable(options.folder.path()), grants.readable(named.path()))
+  // Files that are kept in a list are granted as `args`, which leaves out any place that the
+  // sandbox may not read. Granted on its own, as `$1`, such a folder would stop the program before
+  // main.
+  places = [options.folder, options.reference else options.folder]
+  survey.run(grants.readable(places[0].path()), grants.readable(places[1].path()))
   print_account(survey, options.deadline)
   if survey.is_finished() and survey.inventory.unreadable == 0 { 0 } else { 1 }
 }

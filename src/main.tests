@@ -92,6 +92,21 @@ test "a longer walk has a running estimate" {
   })
 }
 
+test "where the lookups may not read, it says so once, and lists the same by name lookups" {
+  options = each("", "--reference top/menu")
+  with_tool(() => {
+    add_files(1000)
+    expected = run_command("top").stdout
+
+    Server.is_barred = true
+    result = run_command("top --progress-every 1s {options}")
+    expect result.exit_code == 0 and result.stdout == expected
+    expect result.stderr.lines()[0].contains("--reference")
+    expect result.stderr.count("--reference") == 1
+    expect result.stderr.contains("name lookups") and not result.stderr.contains("disk lookups")
+  })
+}
+
 test "it warns of a deadline that it will miss, and still finishes" {
   with_tool(() => {
     add_files(1000)

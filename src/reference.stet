@@ -2,19 +2,22 @@
 //
 // A folder is usually answered from memory, and says little about the disk. So unless the user has
 // named a reference, the lookups move to a file that the walk has found, and follow the walk from
-// one disk to the next.
+// one disk to the next. Where their sandbox can't open the folder, they only look up its name.
 import unix { Metadata }
 import ./walker { Finding }
 
 pub data Found { path: List<u8>, device: Int, modified: Int }
 
-pub type Target = named | top_folder | found(Found)
+pub type Target = named | top_folder | top_name | found(Found)
 
 pub type Reference { pub readonly target: Target, candidate: Found? = none }
 
 pub fn Reference.new(is_named: Bool) -> Reference {
   Reference { target: if is_named { :named } else { :top_folder } }
 }
+
+// This is for good, since the lookups couldn't open any file that the walk might find.
+pub fn Reference.keep_to_name(edit self) { @target = :top_name }
 
 // Keeps the oldest file on the disk that's being walked, as the least likely to be in use.
 pub fn Reference.consider(edit self, finding: Finding) {
@@ -43,10 +46,11 @@ pub fn Reference.review(edit self, is_lost: Bool) -> Bool {
 
 fn better_target(target: Target, candidate: Found?, is_lost: Bool) -> Target? {
   found = candidate
-    else return if is_lost and target is not :top_folder { :top_folder } else { none }
+    else return if is_lost and target is :named | :found(_) { :top_folder } else { none }
   is_better = match target {
     :named => is_lost
     :top_folder => true
+    :top_name => false
     :found(current) => is_lost or current.device != found.device
   }
 

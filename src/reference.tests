@@ -32,6 +32,7 @@ fn Reference.after(edit self, findings: [Finding], is_lost: Bool = false) -> Tex
   match @target {
     :named => "named"
     :top_folder => "top"
+    :top_name => "name"
     :found(found) => found.path.utf8_lossy()
   }
 }
@@ -55,4 +56,11 @@ test "a named reference is kept until it's lost" {
   expect reference.after([file("a")]) == "named"
   expect reference.after([file("b")], is_lost: true) == "b"
   expect reference.after([], is_lost: true) == "top"
+}
+
+test "once it keeps to the folder's name, it picks no file" {
+  var reference = Reference.new(is_named: each(false, true))
+  reference.keep_to_name()
+  expect reference.after([file("a")], is_lost: each(false, true)) == "name"
+  expect reference.after([], is_lost: true) == "name"
 }

@@ -83,3 +83,7 @@ pub table caveat(reach: Reach) -> Str? {
   :name_only => "The last lookups didn't reach the disk, so they may have missed a slowdown there."
   :nothing   => "The last lookups found nothing, so they may have missed a slowdown."
 }
+
+pub const names_only: Text =
+  "yieldwalk: the lookups may not read this folder, so they only time its name. "
+    + "To time a disk, name a file on it with --reference"

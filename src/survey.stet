@@ -88,7 +88,16 @@ pub fn Survey.run(edit self, top: grants.Readable, named: grants.Readable) {
   _ = @try_step()
 
   var before = @pause(top, named)
-  if before.reach is :nothing { fail Failure.bad_reference }
+  if before.reach is :nothing {
+    // A reference that can't be opened is only given up if no file in the folder could be, either.
+    if @reference.target is :named and not (@is_barred(named) and @is_barred(top)) {
+      fail Failure.bad_reference
+    }
+
+    @fall_back_to_name()
+    before = @pause(top, named)
+  }
+
   loop {
     (working, achieved) = @stretch(top, named)
     if @walker.is_finished() { return }
@@ -143,18 +152,40 @@ fn Survey.review_reference(edit self, latest: Timing) -> Bool {
   true
 }
 
+// Whether this user may read `place`, but the lookups' sandbox may not.
+fn Survey.is_barred(edit self, place: grants.Readable) -> Bool {
+  @reaches(place, is_by_name: true) and not @reaches(place, is_by_name: false)
+}
+
+fn Survey.reaches(edit self, place: grants.Readable, is_by_name: Bool) -> Bool {
+  timing = @sampler.sample(
+    Clock.monotonic(),
+    delay => answered(Lookups.time(place, [], delay, is_by_name)),
+  )
+  @account.charge(:measuring, Clock.monotonic())
+  timing.reach is not :nothing
+}
+
+fn Survey.fall_back_to_name(edit self) {
+  io.print_error(report.names_only)
+  @reference.keep_to_name()
+}
+
 fn look_up(
   target: Target,
   top: grants.Readable,
   named: grants.Readable,
   delay: Duration,
 ) -> Lookup {
-  answer = match target {
-    :named => Lookups.time(named, [], delay)
-    :top_folder => Lookups.time(top, [], delay)
-    :found(file) => Lookups.time(top, file.path, delay)
-  }
+  answered(match target {
+    :named => Lookups.time(named, [], delay, is_by_name: false)
+    :top_folder => Lookups.time(top, [], delay, is_by_name: false)
+    :top_name => Lookups.time(top, [], delay, is_by_name: true)
+    :found(file) => Lookups.time(top, file.path, delay, is_by_name: false)
+  })
+}
 
+fn answered(answer: Lookups.time) -> Lookup {
   :ok(lookup) = answer else fail Failure.cannot_measure
   lookup
 }

@@ -39,6 +39,13 @@ test "in the middle of a folder, it slows to a rate that the server can bear" {
   expect survey.account.spent(:own_slowdown) > 30s
 }
 
+test "it also slows down for what name lookups feel" {
+  Server.is_barred = true
+  Server.doubling_rate = 400
+  _ = survey_of(2500)
+  expect rate_between(Server.readings, 8s, 35s) <= 60
+}
+
 test "it keeps its pace through a rush that isn't its doing" {
   Server.rush_from = 5s
   Server.scatter = 100
@@ -57,7 +64,13 @@ test "it gives way if it makes a rush worse" {
 
 test "the walk and the lookups together stay under the ceiling" {
   total: TotalCeiling = each(2, 9, 60)
-  _ = survey_of(total * 8, Settings { ..usual, ceiling: total })
+  Server.is_barred = each(false, true)
+  _ = survey_of(total * 8, Settings {
+    ..usual,
+    ceiling: total,
+    has_named_reference: each(false, true),
+  })
+
   for index, first in Server.readings {
     for offset, last in Server.readings[index..] {
       if last.at - first.at > 1s { break }

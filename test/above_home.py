@@ -43,6 +43,7 @@ assert walk("srv", "--reference", "srv")[0] == everything
 for arguments, message in [
     (["/dev/null"], "it isn't a folder"),
     (["srv", "--reference", "gone"], "the reference can't be opened"),
+    (["srv/data", "--reference", "/proc/version"], "the reference can't be opened"),
     (["srv", "--ceiling", "1"], "--ceiling must be at least 2"),
 ]:
     done = run(*arguments)
