@@ -15,7 +15,7 @@ pub shared type FakeServer {
   pub rush_until: Duration = forever,
   pub scatter: Int = 0,  // lookups take up to this many percent longer, by chance
   pub loses_reference_at: Duration? = none,  // from then on, the first reference is missing
-  pub is_barred: Bool = false,  // the sandbox can open nothing, and can only look up names
+  pub barred_from: Duration = forever,  // from then on, only a lookup by name finds anything
   pub readings: List<Reading> = [],
   pub started: MonotonicTime? = none,
 }
@@ -52,7 +52,9 @@ pub FakeServer is Server {
     slowdown = @slowdown_at(at, examined)
     @readings.push(Reading { at, examined, target })
     is_lost = at >= (@loses_reference_at else forever) and target == @readings[0].target
-    if is_lost or (@is_barred and not is_by_name) { return Lookup { time: 1000, reach: :nothing } }
+    if is_lost or (at >= @barred_from and not is_by_name) {
+      return Lookup { time: 1000, reach: :nothing }
+    }
 
     usual = if @rush_from <= at < @rush_until { calm_nanos * 5 } else { calm_nanos }
     by_chance = Random.below(@scatter + 1)

@@ -98,7 +98,7 @@ test "where the lookups may not read, it says so once, and lists the same by nam
     add_files(1000)
     expected = run_command("top").stdout
 
-    Server.is_barred = true
+    Server.barred_from = 0s
     result = run_command("top --progress-every 1s {options}")
     expect result.exit_code == 0 and result.stdout == expected
     expect result.stderr.lines()[0].contains("--reference")

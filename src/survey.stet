@@ -106,7 +106,7 @@ pub fn Survey.run(edit self, top: grants.Readable, named: grants.Readable) {
     if tasks.is_canceled() { return }
 
     @learn_from(Trial { before, working, after }, achieved)
-    before = if @review_reference(after) { @pause(top, named) } else { after }
+    before = if @review_reference(after, top) { @pause(top, named) } else { after }
   }
 }
 
@@ -141,9 +141,17 @@ fn Survey.print_progress(edit self, progress: Progress) {
 }
 
 // Returns true if the lookups have moved to another reference.
-fn Survey.review_reference(edit self, latest: Timing) -> Bool {
+fn Survey.review_reference(edit self, latest: Timing, top: grants.Readable) -> Bool {
   was_named = @reference.target is :named
-  if not @reference.review(is_lost: latest.reach is :nothing) { return false }
+  is_lost = latest.reach is :nothing
+
+  // A walk that began with a named reference only finds out now whether the folder is barred.
+  if is_lost and @reference.target is :top_folder | :found(_) and @is_barred(top) {
+    @fall_back_to_name()
+  } else if not @reference.review(is_lost) {
+    return false
+  }
+
   if was_named {
     Log.line("yieldwalk: the reference is gone, so it will choose its own")
   }

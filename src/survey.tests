@@ -40,7 +40,7 @@ test "in the middle of a folder, it slows to a rate that the server can bear" {
 }
 
 test "it also slows down for what name lookups feel" {
-  Server.is_barred = true
+  Server.barred_from = 0s
   Server.doubling_rate = 400
   _ = survey_of(2500)
   expect rate_between(Server.readings, 8s, 35s) <= 60
@@ -64,7 +64,7 @@ test "it gives way if it makes a rush worse" {
 
 test "the walk and the lookups together stay under the ceiling" {
   total: TotalCeiling = each(2, 9, 60)
-  Server.is_barred = each(false, true)
+  Server.barred_from = each(0s, forever)
   _ = survey_of(total * 8, Settings {
     ..usual,
     ceiling: total,
@@ -84,6 +84,14 @@ test "when the named reference is lost, it carries on with a file of its own" {
   Server.loses_reference_at = 3s
   _ = survey_of(0, Settings { ..usual, has_named_reference: true })
   expect Server.readings.last()?.target != ""
+}
+
+test "a lost reference gives way to the folder's name if the lookups can open nothing else" {
+  contents = each("", "soup")  // An empty file is never picked.
+  for number in 0..2500 { Fs.write_file("top/{number}", contents) }
+  Server.barred_from = 3s
+  survey = survey_of(0, Settings { ..usual, has_named_reference: true })
+  expect survey.reference.target == :top_name and survey.reach == :name_only
 }
 
 test "a hopeless deadline doesn't get it past the slowdown limit" {

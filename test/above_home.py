@@ -70,6 +70,15 @@ for arguments, count, kinds, notice_count in [
     assert len(paths) == count
     assert kinds_of_lookup(messages) == kinds and len(notices(messages)) == notice_count, messages
 
+# If the reference is lost, no other file can be read, and it says so.
+command = [os.environ["PROGRAM"], "srv", "--reference", "srv/data/menu", *options]
+with subprocess.Popen(command, stdout=subprocess.DEVNULL, stderr=subprocess.PIPE, text=True) as walker:
+    assert " listed; " in walker.stderr.readline()
+    os.remove("srv/data/menu")
+    messages = walker.stderr.read().splitlines()
+assert walker.returncode == 0 and len(notices(messages)) == 1, messages
+assert kinds_of_lookup(messages[messages.index(notices(messages)[0]) :]) == {"name"}, messages
+
 # Beside the home folder it picks its own file, after the first round.
 _, messages = walk("srv/data", *options)
 assert kinds_of_lookup(messages[1:]) == usual and not notices(messages), messages
