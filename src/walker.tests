@@ -140,3 +140,29 @@ test "whatever else changes, what stays is listed once" (
 
   expect not found.any(line => line.starts_with("un"))
 }
+
+// Stet won't open a folder in /proc, which may be the top or lie anywhere below it.
+test "whichever folders can be listed but not opened, the walk finds the same" (
+  folders: List<List<Name>>,
+  refusals: List<Bool>,
+) {
+  Fs.write_file("outside/secret", "x")
+  add_files(["file"])
+  for number, names in folders {
+    if names.is_empty() { continue }
+    add_files(["{path_of(names)}/file"])
+    file_details.make_symlink("/here/outside", system.any_path("top/{path_of(names)}/link{number}"))
+  }
+
+  expected = walk()
+  var walker = Walker.new("top"), found = List<Text>(), left = copy refusals
+  while not walker.is_finished() {
+    if walker.stage is :opening_top | :opening and left.pop() == true {
+      Disk.open.answer_next(:failed(:denied))
+    }
+
+    if describe(walker.step()) is some(line) { found.push(line) }
+  }
+
+  expect found == expected
+}

@@ -51,7 +51,7 @@ with tempfile.TemporaryDirectory(dir="/dev/shm") as in_memory:
         for name in spellings(folder)
     ]
 
-    folders = [on_disk[0], make_tree(in_memory)[0], "/sys/class/mem"]
+    folders = [on_disk[0], make_tree(in_memory)[0], "/sys/class/mem", "/proc/sys/kernel"]
     if os.geteuid() == 0:  # Root can read a folder whatever its mode, but the lookups can't.
         private = tempfile.mkdtemp(dir=os.getcwd())
         folders += [private, make_tree(private)[0]]
