@@ -5,7 +5,7 @@ SPEC.md is a short brief, so these were decided here.
 
 - **What is an operation?** Opening a folder, reading one batch of its names, examining one entry, or
   one reference lookup. One may take a few system calls. Lookups count against the ceiling too.
-  Closing a file and printing don't.
+  Closing a file and printing don't. In /proc, all of a folder's names come as one batch.
 - **May a lookup read a file?** It reads one block and throws it away, since looking up a name is
   answered from memory and wouldn't feel a busy disk. To keep it from reading any file, name a folder
   as the reference.

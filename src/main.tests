@@ -50,6 +50,15 @@ test "it can't start without a folder" {
   })
 }
 
+test "a folder that can't be read at all gets only its own message, at any ceiling" {
+  ceiling = each(2, 1000)
+  with_tool(() => {
+    main_host().edit_disk(disk => disk.denied = ["top"])
+    expect run_command("top --ceiling {ceiling}")
+      == CommandResult { exit_code: 2, stderr: "yieldwalk: \"top\": access is denied\n" }
+  })
+}
+
 test "lost output ends the walk with 3" {
   with_tool(() => {
     process = start_command("top")

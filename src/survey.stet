@@ -85,7 +85,12 @@ pub fn Survey.is_finished(self) -> Bool { @walker.is_finished() }
 // `top` and `named` let the lookups read the folder, and the reference that the user named.
 pub fn Survey.run(edit self, top: grants.Readable, named: grants.Readable) {
   // This opens the folder, so that a wrong one is reported at once.
-  _ = @try_step()
+  while not @walker.has_begun() {
+    if @try_step() { continue }
+    is_stopped = Timer.sleep(@ceiling.opens_at() - Clock.monotonic()) is not :woke
+    @account.charge(:ceiling, Clock.monotonic())
+    if is_stopped { return }
+  }
 
   var before = @pause(top, named)
   if before.reach is :nothing {

@@ -4,8 +4,12 @@
 // Each folder is opened, all of its names are read, and each name is examined. Then its subfolders
 // are walked in turn. Reading the names first keeps short the time in which others can disturb the
 // listing.
+//
+// Stet won't open a folder in /proc, but will list one. So if opening a folder is denied, the next
+// operation tries to list it whole, and its entries are then examined by their paths.
 import io
-import system { FsError, OpenFile }
+import system { At, FsError, OpenFile }
+import tasks
 import unix { Metadata }
 import ./forecast { Branch }
 
@@ -21,7 +25,7 @@ pub type Finding =
   | vanished                                // it was removed after its name was read
   | nothing
 
-type Stage = opening_top | opening | reading | examining | finished
+type Stage = opening_top | opening | reading | listing | examining | finished
 
 // An open folder, from which those below it are opened.
 type Anchor { folder: OpenFile, prefix_size: Size }
@@ -51,10 +55,19 @@ pub fn Walker.new(top: Path) -> Walker { Walker { top } }
 
 pub fn Walker.is_finished(self) -> Bool { @stage is :finished }
 
-// Does the next operation. It only fails if the top folder can't be opened.
+// Whether the top folder has been opened or listed.
+pub fn Walker.has_begun(self) -> Bool {
+  not (@stage is :opening_top | :listing and @prefix.is_empty())
+}
+
+// Does the next operation. It only fails before the walk has begun.
 pub fn Walker.step(edit self) -> Finding {
-  claim Disk.open.calls.size + FileInfo.read_names.calls.size + FileInfo.stat.calls.size <= 1
-  claim never uses files except [Disk.open, FileInfo.read_names, FileInfo.stat]
+  claim Disk.open.calls.size
+      + FileInfo.read_names.calls.size
+      + Fs.list.calls.size
+      + FileInfo.stat.calls.size
+    <= 1
+  claim never uses files except [Disk.open, FileInfo.read_names, Fs.list, FileInfo.stat]
   claim before Disk.open(_, mode, _) { mode is :read }
   claim before FileInfo.stat(_, follow) { not follow }
 
@@ -62,6 +75,7 @@ pub fn Walker.step(edit self) -> Finding {
     :opening_top => @open_top()
     :opening => @open_subfolder()
     :reading => @read_names()
+    :listing => @list_unopened()
     :examining => @examine_next()
     :finished => panic("the walk is over")
   }
@@ -72,23 +86,36 @@ pub fn Walker.step(edit self) -> Finding {
 }
 
 fn Walker.open_top(edit self) -> Finding {
-  match Disk.open(:path("{@top}/"), :read, :default) {
-    :ok(folder) => @folder = folder
+  match Disk.open(@locate([]), :read, :default) {
+    :ok(folder) => {
+      @folder = folder
+      @stage = :reading
+    }
+    :failed(:denied) => @stage = :listing
     :failed(reason) => fail io.error(@top, reason)
   }
 
-  @stage = :reading
   :nothing
 }
 
 // No link is followed from an anchor, so a folder that's swapped for one can't lead out of the
-// tree.
+// tree. If the top wasn't opened there may be no anchor, and `inside` keeps the path in the tree.
+fn Walker.locate(self, path: [u8]) -> At {
+  if @anchors.last() is some(anchor) { return anchor.folder.below(path[anchor.prefix_size..]) }
+  if path.is_empty() { return :path("{@top}/") }
+  names = system.decode_file_name(path.strip_suffix("/") else path)
+  :path(@top.inside(names) else panic("each name came from a listing"))
+}
+
 fn Walker.open_subfolder(edit self) -> Finding {
-  anchor = @anchors.last() else panic("the top folder is an anchor")
-  match Disk.open(anchor.folder.below(@prefix[anchor.prefix_size..]), :read, :default) {
+  match Disk.open(@locate(@prefix), :read, :default) {
     :ok(folder) => {
       @folder = folder
       @stage = :reading
+      :nothing
+    }
+    :failed(:denied) => {
+      @stage = :listing
       :nothing
     }
     :failed(reason) => {
@@ -110,10 +137,35 @@ fn Walker.read_names(edit self) -> Finding {
     :failed(reason) => @folder_failure(reason)
   }
 
+  @start_examining()
+  finding
+}
+
+fn Walker.list_unopened(edit self) -> Finding {
+  @names = list_names(@locate(@prefix)) catch reason {
+    if not @has_begun() { fail io.error(@top, reason) }
+    @stage = :examining
+    return @folder_failure(reason)
+  }
+
+  @start_examining()
+  :nothing
+}
+
+// Unlike the other operations this one can wait, and the end of a stretch mustn't cut it short.
+fn list_names(folder: At) -> List<List<u8>> {
+  match tasks.uncanceled(forever, () => Fs.list(folder)) {
+    :ok(names) => names.map(name => system.raw_name_bytes(name))
+    :failed(reason) => fail reason
+    :timed_out | :canceled => fail FsError.busy
+    :malformed => fail FsError.other
+  }
+}
+
+fn Walker.start_examining(edit self) {
   put_in_order(edit @names)
   @names.reverse()
   @stage = :examining
-  finding
 }
 
 // The system may give a name twice if the folder changes between two batches.
@@ -134,9 +186,9 @@ fn Walker.folder_failure(self, reason: FsError) -> Finding {
 
 fn Walker.examine_next(edit self) -> Finding {
   name = @names.pop() else panic("a folder is left once it has no more names")
-  folder = @folder else panic("a folder that has names is open")
   path = concat([@prefix, name])
-  match FileInfo.stat(folder.entry(name), false) {
+  at = if @folder is some(folder) { folder.entry(name) } else { @locate(path) }
+  match FileInfo.stat(at, false) {
     :ok(details) => {
       if details.kind is :folder { @levels[@levels.size - 1].subfolders.push(name) }
       :entry(path, details)
@@ -192,7 +244,7 @@ pub fn Walker.operations_left(self) -> F64 {
   })
 
   // Nothing is known yet of a folder that has given no names, so it counts as still waiting.
-  if @stage is :opening | :reading and @names.is_empty() and branches.size > 1 {
+  if @stage is :opening | :reading | :listing and @names.is_empty() and branches.size > 1 {
     branches.truncate(branches.size - 1)
     edit parent = branches[branches.size - 1]
     parent.entered -= 1

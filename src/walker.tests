@@ -51,6 +51,12 @@ test "the top has to be a folder" {
   expect walk() fails io.Error { reason: :not_folder, .. }
 }
 
+test "a top folder that can be neither opened nor listed is refused" {
+  add_files(["a"])
+  file_details.chmod("top", 0)
+  expect walk() fails io.Error { reason: :denied, .. }
+}
+
 test "a link is listed but not followed" {
   add_files(["a"])
   Fs.write_file("outside/secret", "x")
@@ -61,6 +67,19 @@ test "a link is listed but not followed" {
 test "a folder that's swapped for a link isn't followed" {
   add_files(["a/x"])
   Fs.write_file("outside/secret", "x")
+  swap_at = each(0..8)
+  found = walk_with(step => if step == swap_at {
+    io.rename("top/a", "moved")
+    file_details.make_symlink("../outside", "top/a")
+  })
+
+  expect not found.has("a/secret")
+}
+
+test "nor is it followed from a top folder that couldn't be opened" {
+  add_files(["a/x"])
+  Fs.write_file("outside/secret", "x")
+  Disk.open.answer_next(:failed(:denied))
   swap_at = each(0..8)
   found = walk_with(step => if step == swap_at {
     io.rename("top/a", "moved")
