@@ -79,6 +79,12 @@ with subprocess.Popen(command, stdout=subprocess.DEVNULL, stderr=subprocess.PIPE
 assert walker.returncode == 0 and len(notices(messages)) == 1, messages
 assert kinds_of_lookup(messages[messages.index(notices(messages)[0]) :]) == {"name"}, messages
 
-# Beside the home folder it picks its own file, after the first round.
+# In the home folder itself it picks its own file, after the first round.
+for number in range(1000):
+    os.rename(f"srv/data/{number}", f"srv/home/app/{number}")
+_, messages = walk("srv/home/app", *options)
+assert kinds_of_lookup(messages[1:]) == usual and not notices(messages), messages
+
+# So it does beside the home folder.
 _, messages = walk("srv/data", *options)
 assert kinds_of_lookup(messages[1:]) == usual and not notices(messages), messages
