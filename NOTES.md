@@ -45,6 +45,9 @@ SPEC.md is a short brief, so these were decided here.
 - If the named reference can't be opened at the start, the walk doesn't begin. If it's lost later, the
   walker says so and picks its own. If the lookups may not read the folder, it says that too after a
   round, and times its name.
+- To walk the home folder itself it starts again, in the same process, with YIELDWALK_HOME set. Don't
+  set that by hand. `ps` then gives its short name as `exe` and shows one ended child, and the `STET_`
+  variables no longer apply.
 - Reading a folder, or a reference that belongs to someone else, may update its time of access.
 - A fifth of the ceiling, from 1 to 50 a second, is kept for lookups, so the lowest ceiling is 2.
   Below a ceiling of 250, work and pauses last longer, to get as many lookups.

@@ -40,6 +40,8 @@ pub FakeLookups is Lookups {
     _ = tasks.sleep(@fixed_delay else delay)
     :ok(Server.answer(below.utf8_lossy(), is_by_name))
   }
+
+  fn is_home(self, _path: [u8]) -> Bool { false }
 }
 
 pub FakeServer is Server {

@@ -2,6 +2,7 @@
 #include "stet.h"
 #include <errno.h>
 #include <fcntl.h>
+#include <stdlib.h>
 #include <string.h>
 #include <sys/stat.h>
 #include <time.h>
@@ -71,4 +72,11 @@ static Lookup lookups_time(Text place, Bytes below, Duration delay, bool is_by_n
 
   // A coarse clock may not have ticked.
   return (Lookup){.time = time > 0 ? time : 1, .reach = reach};
+}
+
+static bool lookups_is_home(Bytes path) {
+  const char *home = getenv("HOME");
+  struct stat first, second;
+  return home != NULL && stat(home, &first) == 0 && stat(terminated_copy(path), &second) == 0 &&
+         first.st_dev == second.st_dev && first.st_ino == second.st_ino;
 }

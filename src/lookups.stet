@@ -22,4 +22,8 @@ pub port Lookups {
     delay: Duration,
     is_by_name: Bool,
   ) readonly within forever -> Lookup
+
+  // Whether the path leads to the folder that HOME names. It's asked here because the program's own
+  // limits keep it from looking at HOME.
+  is_home(path: [u8]) readonly -> Bool
 }

@@ -2,8 +2,10 @@
 import cli
 import grants
 import io
+import settings
 import sockets
 import ./ceiling { Ceiling }
+import ./home
 import ./judge { Percent }
 import ./lookups { Lookups }
 import ./priority
@@ -11,8 +13,14 @@ import ./report
 import ./survey { Failure, Settings, Survey, TotalCeiling }
 import ./walker { Walker }
 
-// Only the walker and the lookups reach files, and both only read. Starting ionice counts as a use.
-claim never uses files except [Walker.step, Lookups.time, priority.lower_disk_priority]
+// Only the walker and the lookups reach files, and both only read. Starting a program counts as a
+// use.
+claim never uses files except [
+  Walker.step,
+  Lookups.time,
+  priority.lower_disk_priority,
+  home.start_again_if_home,
+]
 
 // Each of their operations is let through by a ceiling, on its own.
 claim before Walker.step(_) inside Ceiling.run {
@@ -24,6 +32,9 @@ claim before Lookups.time(_, _, _, _) inside Ceiling.run {
 }
 
 claim before Walker.step(_) { priority.lower called }
+
+// The lookups of a new start would inherit a lowered priority.
+claim before home.start_again_if_home(_) { not priority.lower called }
 
 type Deadline = Duration where it > 0s, "has to be in the future"
 
@@ -49,7 +60,7 @@ fn print_account(survey: Survey, deadline: Deadline?) {
   if report.caveat(survey.reach) is some(caveat) { io.print_error(caveat) }
 }
 
-fn run(options: Options) -> u8 {
+fn run(options: Options, home_folder: Path?) -> u8 {
   priority.lower()
   var survey = Survey.new(Settings {
     folder: options.folder.path(),
@@ -64,7 +75,8 @@ fn run(options: Options) -> u8 {
   // sandbox may not read. Granted on its own, as `$1`, such a folder would stop the program before
   // main.
   places = [options.folder, options.reference else options.folder]
-  survey.run(grants.readable(places[0].path()), grants.readable(places[1].path()))
+  top = home_folder else places[0].path()
+  survey.run(grants.readable(top), grants.readable(places[1].path()))
   print_account(survey, options.deadline)
   if survey.is_finished() and survey.inventory.unreadable == 0 { 0 } else { 1 }
 }
@@ -81,8 +93,14 @@ fn report_failure(failure: Failure) -> u8 {
 
 fn main() -> u8 {
   options = cli.read<Options>("yieldwalk") catch e { return cli.report(e) }
-  (exit_code, received) =
-    sockets.until_signal([:int, :term, :hup], 5s, () => run(options) catch e { report_failure(e) })
+  home_folder = settings.path("YIELDWALK_HOME") catch e { return settings.report(e) }
+  if home_folder is none { home.start_again_if_home(options.folder.path()) }
+
+  (exit_code, received) = sockets.until_signal(
+    [:int, :term, :hup],
+    5s,
+    () => run(options, home_folder) catch e { report_failure(e) },
+  )
 
   if received is some(signal) { Signals.exit_with_signal(signal) }
   exit_code

@@ -1,0 +1,39 @@
+// Lets the lookups read the home folder, when that's the folder to be walked.
+//
+// What their sandbox may read is fixed before main starts. A grant of `args` leaves out the home
+// folder, and any other grant stops the program if it's refused. So the home folder is granted
+// through a variable, which the program sets by starting again once it knows that this will work.
+import exec
+import io
+import system
+import unix
+import ./lookups { Lookups }
+
+// The sandbox refuses / and all that's in these, even as a home folder.
+const system_folders: List<Text> = ["dev", "proc", "sys"]
+
+fn can_be_granted(real_path: Str) -> Bool {
+  (first, _) = real_path.trim_prefix("/").cut('/')
+  not first.is_empty() and not system_folders.has(first)
+}
+
+expect can_be_granted(each("/root", "/system/dev"))
+expect not can_be_granted(each("/", "/dev", "/dev/shm/app", "/proc", "/sys"))
+
+// If this returns, the walk goes on as it is. It will report a wrong folder, and say so if the
+// lookups can't read it.
+pub fn start_again_if_home(folder: Path) {
+  claim never uses files except [Lookups.is_home, io.real_path, exec.replace]
+
+  if not Lookups.is_home(system.raw_name_bytes(folder.display())) { return }
+  real_path = io.real_path(folder) catch _ { return }
+  :ok(name) = Process.program_name() else return
+  if not can_be_granted(real_path) { return }
+
+  command = exec.any_program("/proc/self/exe", Env.args().map(argument => "{argument}"))
+  _ = exec.replace(command, exec.Start {
+    settings: [exec.any_env("YIELDWALK_HOME", real_path)],
+    argv0: system.any_setting(name),
+    passes_inherited_fds: true,
+  })
+}
