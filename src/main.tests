@@ -42,6 +42,13 @@ test "a folder that can't be read is named, and the exit code is 1" {
   })
 }
 
+test "the folder's name may end in a dot" {
+  with_tool(() => {
+    expect run_command("top/.").stdout == run_command("top").stdout
+    expect run_command("top/menu/.").exit_code == 2
+  })
+}
+
 test "it can't start without a folder" {
   with_tool(() => {
     expect run_command("x")

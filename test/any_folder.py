@@ -50,7 +50,7 @@ def make_tree(place):
 def spellings(folder):
     link = tempfile.mkdtemp(dir=".") + "/link"
     os.symlink(folder, link)
-    return [folder, os.path.relpath(folder) + "/", link]
+    return [folder, os.path.relpath(folder) + "/", folder + "/.", link]
 
 
 os.makedirs("outside/secret")
