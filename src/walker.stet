@@ -102,9 +102,14 @@ fn Walker.open_top(edit self) -> Finding {
 // tree. If the top wasn't opened there may be no anchor, and `inside` keeps the path in the tree.
 fn Walker.locate(self, path: [u8]) -> At {
   if @anchors.last() is some(anchor) { return anchor.folder.below(path[anchor.prefix_size..]) }
-  if path.is_empty() { return :path("{@top}/") }
+  if path.is_empty() { return :path(as_folder(@top)) }
   names = system.decode_file_name(path.strip_suffix("/") else path)
   :path(@top.inside(names) else panic("each name came from a listing"))
+}
+
+// A slash at the end asks for a folder. So does "/.", and Stet refuses a slash after that.
+fn as_folder(path: Path) -> Path {
+  if path.display().ends_with("/.") { path } else { "{path}/" }
 }
 
 fn Walker.open_subfolder(edit self) -> Finding {
