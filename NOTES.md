@@ -5,7 +5,8 @@ SPEC.md is a short brief, so these were decided here.
 
 - **What is an operation?** Opening a folder, reading one batch of its names, examining one entry, or
   one reference lookup. One may take a few system calls. Lookups count against the ceiling too.
-  Closing a file and printing don't. In /proc, all of a folder's names come as one batch.
+  Closing a file, printing, and asking at the start whether the folder is my home folder don't. In
+  /proc, all of a folder's names come as one batch.
 - **May a lookup read a file?** It reads one block and throws it away, since looking up a name is
   answered from memory and wouldn't feel a busy disk. To keep it from reading any file, name a folder
   as the reference.
@@ -40,8 +41,8 @@ SPEC.md is a short brief, so these were decided here.
 - An entry that can't be examined has a line with `path` and `error`. A folder that can't be read
   keeps its own line. Both are named on standard error.
 - An entry that's removed before it's examined isn't listed, and is counted as vanished.
-- The named folder may be a link. The walk enters other disks that are mounted below it, and a
-  reference that it picked follows it there.
+- The named folder may be a link, but not an inherited descriptor such as /dev/fd/7. The walk enters
+  other disks that are mounted below it, and a reference that it picked follows it there.
 - If the named reference can't be opened at the start, the walk doesn't begin. If it's lost later, the
   walker says so and picks its own. If the lookups may not read the folder, it says that too after a
   round, and times its name.

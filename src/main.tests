@@ -42,6 +42,17 @@ test "a folder that can't be read is named, and the exit code is 1" {
   })
 }
 
+test "the whole machine can be listed" {
+  with_tool(() => {
+    Server.barred_from = 0s
+    main_host().edit_disk(disk => disk.write_file("/proc/sys/kernel/random/uuid", "1"))
+    result = run_command("/")
+    expect result.exit_code == 0
+    expect result.stdout.contains(`{"path":"proc/sys/kernel/random/uuid","kind":"file",`)
+    expect result.stdout.contains(`/top/menu","kind":"file",`)
+  })
+}
+
 test "the folder's name may end in a dot" {
   with_tool(() => {
     expect run_command("top/.").stdout == run_command("top").stdout
