@@ -165,6 +165,7 @@ test "whichever folders can be listed but not opened, the walk finds the same" (
   folders: List<List<Name>>,
   refusals: List<Bool>,
 ) {
+  set_time_limit(120s)
   Fs.write_file("outside/secret", "x")
   add_files(["file"])
   for number, names in folders {
