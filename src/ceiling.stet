@@ -26,6 +26,13 @@ pub type Ceiling {
     @recent_ends[i] == @history[@history.size - @recent_ends.size + i].ended
   }
 
+// Whether this is the gate that `earlier` was, and it has let `count` more operations through.
+pub spec fn Ceiling.continues(self, earlier: Ceiling, count: Int) -> Bool {
+  @limit == earlier.limit
+    and earlier.history.is_prefix_of(@history)
+    and @history.size == earlier.history.size + count
+}
+
 pub fn Ceiling.new(limit: PerSecond) -> Ceiling { Ceiling { limit } }
 
 // Returns the earliest time at which the next operation may begin.
@@ -37,7 +44,7 @@ pub fn Ceiling.opens_at(self) -> MonotonicTime {
 // Runs the operation if the limit allows it now, and otherwise returns none.
 pub fn Ceiling.run<T: Owned, E>(edit self, operation: fn() -> T fails E) -> T? {
   claim if succeeds {
-    @history.size == (old @history).size + if result is none { 0 } else { 1 }
+    @continues(old self, if result is none { 0 } else { 1 })
   }
 
   began = Clock.monotonic()

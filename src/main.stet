@@ -31,6 +31,27 @@ claim before Lookups.time(_, _, _, _) inside Ceiling.run {
   last Ceiling.allows returned true and not Lookups.time called
 }
 
+// A gate reads the clock before it lets an operation through, and again once that has ended.
+claim before Ceiling.allows(_, began) inside Ceiling.run {
+  last Clock.monotonic returned now and began == now
+}
+
+claim before Ceiling.record(_, span) inside Ceiling.run {
+  Clock.monotonic.calls.size >= 2
+    and last Ceiling.allows(_, began) returned true
+    and last Clock.monotonic returned ended
+    and span.began == began
+    and span.ended == ended
+}
+
+claim before Walker.step(_) inside Ceiling.run { Clock.monotonic.calls.size == 1 }
+claim before Lookups.time(_, _, _, _) inside Ceiling.run { Clock.monotonic.calls.size == 1 }
+
+// There's one survey, whose claims say that it keeps its two gates.
+claim never uses Walker.step except [Survey.run]
+claim never uses Lookups.time except [Survey.run]
+claim before Survey.run(_, _, _) { not Survey.run called }
+
 claim before Walker.step(_) { priority.lower called }
 
 // The lookups of a new start would inherit a lowered priority.

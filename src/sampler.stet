@@ -10,7 +10,7 @@ const max_delay = 20ms
 // `doubt` is the standard error of `mean`, in nanoseconds. `reach` is that of the last lookup.
 pub data Timing { mean: Nanos, doubt: Size, reach: Reach }
 
-pub type Sampler { ceiling: Ceiling }
+pub type Sampler { pub readonly ceiling: Ceiling }
 
 pub fn Sampler.new(rate: PerSecond) -> Sampler { Sampler { ceiling: Ceiling.new(rate) } }
 
@@ -26,6 +26,8 @@ pub fn Sampler.sample<E>(
 ) -> Timing {
   var taken = List<Lookup>()
   loop {
+    invariant @ceiling.continues(old @ceiling, taken.size)
+
     // The lookup that's still out when the time comes may be the slowest, so it's never dropped.
     taken.push(tasks.uncanceled(forever, () => @take_one(look_up)))
     next = Clock.monotonic() + @interval() - max_delay / 2
@@ -38,6 +40,8 @@ pub fn Sampler.sample<E>(
 fn Sampler.take_one<E>(edit self, look_up: fn(Duration) -> Lookup fails E) -> Lookup {
   delay = Random.below(max_delay.micros()) * 1us
   loop {
+    invariant @ceiling.continues(old @ceiling, 0)
+
     if @ceiling.run(() => look_up(delay)) is some(lookup) { return lookup }
     _ = Timer.sleep(@ceiling.opens_at() - Clock.monotonic())
   }

@@ -53,6 +53,15 @@ pub type Survey {
   progress_every: Duration,
   next_progress: Duration = 0s,  // counted from the start
 }
+  claim every method {
+    if succeeds { @keeps_gates(old self) }
+  }
+
+// It has the same two gates as before, and they have counted every operation and lookup since.
+spec fn Survey.keeps_gates(self, earlier: Survey) -> Bool {
+  @ceiling.continues(earlier.ceiling, Walker.step.calls.size)
+    and @sampler.ceiling.continues(earlier.sampler.ceiling, Lookups.time.calls.size)
+}
 
 // Returns the walk's share of the ceiling, and the lookups'.
 fn split_ceiling(total: TotalCeiling) -> (PerSecond, PerSecond) {
@@ -86,6 +95,8 @@ pub fn Survey.is_finished(self) -> Bool { @walker.is_finished() }
 pub fn Survey.run(edit self, top: grants.Readable, named: grants.Readable) {
   // This opens the folder, so that a wrong one is reported at once.
   while not @walker.has_begun() {
+    invariant @keeps_gates(old self)
+
     if @try_step() { continue }
     is_stopped = Timer.sleep(@ceiling.opens_at() - Clock.monotonic()) is not :woke
     @account.charge(:ceiling, Clock.monotonic())
@@ -104,6 +115,8 @@ pub fn Survey.run(edit self, top: grants.Readable, named: grants.Readable) {
   }
 
   loop {
+    invariant @keeps_gates(old self)
+
     (working, achieved) = @stretch(top, named)
     if @walker.is_finished() { return }
 
