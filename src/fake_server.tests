@@ -81,3 +81,16 @@ pub fn rate_between(readings: [Reading], from: Duration, to: Duration) -> Int {
   last = readings.first_where(reading => reading.at >= to) else panic("the walk was too short")
   (last.examined - first.examined) * 1000 / (last.at - first.at).ms()
 }
+
+// The most lookups and examined entries that fell within one second.
+pub fn busiest_second(readings: [Reading]) -> Int {
+  var most = 0
+  for index, first in readings {
+    for offset, last in readings[index..] {
+      if last.at - first.at > 1s { break }
+      most = max(most, offset + 1 + last.examined - first.examined)
+    }
+  }
+
+  most
+}

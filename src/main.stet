@@ -10,6 +10,7 @@ import ./judge { Percent }
 import ./lookups { Lookups }
 import ./priority
 import ./report
+import ./sampler { Sampler }
 import ./survey { Failure, Settings, Survey, TotalCeiling }
 import ./walker { Walker }
 
@@ -31,6 +32,8 @@ claim before Lookups.time(_, _, _, _) inside Ceiling.run {
   last Ceiling.allows returned true and not Lookups.time called
 }
 
+claim before Lookups.time(_, _, _, _) inside Sampler.take_one { not Lookups.time called }
+
 // A gate reads the clock before it lets an operation through, and again once that has ended.
 claim before Ceiling.allows(_, began) inside Ceiling.run {
   last Clock.monotonic returned now and began == now
@@ -51,6 +54,13 @@ claim before Lookups.time(_, _, _, _) inside Ceiling.run { Clock.monotonic.calls
 claim never uses Walker.step except [Survey.run]
 claim never uses Lookups.time except [Survey.run]
 claim before Survey.run(_, _, _) { not Survey.run called }
+
+// Its ceiling and its slowdown limit are those on the command line.
+claim before Survey.run(survey, _, _) {
+  any cli.read<Options>(_, _, _, _, _) returned options {
+    survey.has_limits(options.ceiling, options.max_slowdown)
+  }
+}
 
 claim before Walker.step(_) { priority.lower called }
 

@@ -3,7 +3,7 @@ import exec { Script }
 import sim
 import tasks
 import server/scenarios { CommandResult, main_host, run_command, start_command }
-import ./fake_server { FakeLookups, FakeServer, Server }
+import ./fake_server { FakeLookups, FakeServer, Server, busiest_second }
 import ./lookups { Lookup }
 
 with scenarios, Server = FakeServer {}, Lookups = FakeLookups { fixed_delay: 10ms }
@@ -145,6 +145,29 @@ test "it warns of a deadline that it will miss, and still finishes" {
     timely = run_command("top --ceiling 250 --deadline 1m").stderr
     expect timely.contains("It met its deadline, with 52.5s to spare.")
     expect not timely.contains("past the deadline")
+  })
+}
+
+test "--ceiling is the most that it does in a second, and is 1,000 unless it's given" {
+  (option, ceiling) = each(("--ceiling 40", 40), ("--ceiling 300", 300), ("", 1000))
+  with_tool(() => {
+    add_files(ceiling * 10)
+    expect start_command("top {option}").wait_for_exit(1h) == 0
+    expect ceiling * 9 / 10 <= busiest_second(Server.readings) <= ceiling
+  })
+}
+
+test "--max-slowdown is the slowdown that it gives way at, and is 20 unless it's given" {
+  (option, limit) = each(("--max-slowdown 10", 10), ("--max-slowdown 150", 150), ("", 20))
+  (slowdown, ending) = each(
+    (limit * 90 / 100, "near the slowdown limit; pace 200/s"),
+    (limit * 120 / 100, "causing a slowdown over the limit; pace 100/s"),
+  )
+
+  with_tool(() => {
+    add_files(300)
+    Server.doubling_rate = 200 * 100 / slowdown  // A walk starts at 200 operations a second.
+    expect run_command("top {option}").stderr.lines()[0].ends_with(ending)
   })
 }
 

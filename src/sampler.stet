@@ -24,9 +24,13 @@ pub fn Sampler.sample<E>(
   until: MonotonicTime,
   look_up: fn(Duration) -> Lookup fails E,
 ) -> Timing {
+  claim if succeeds {
+    @ceiling.continues(old @ceiling, Sampler.take_one.calls.size)
+  }
+
   var taken = List<Lookup>()
   loop {
-    invariant @ceiling.continues(old @ceiling, taken.size)
+    invariant @ceiling.continues(old @ceiling, Sampler.take_one.calls.size)
 
     // The lookup that's still out when the time comes may be the slowest, so it's never dropped.
     taken.push(tasks.uncanceled(forever, () => @take_one(look_up)))
@@ -38,6 +42,8 @@ pub fn Sampler.sample<E>(
 }
 
 fn Sampler.take_one<E>(edit self, look_up: fn(Duration) -> Lookup fails E) -> Lookup {
+  claim if succeeds { @ceiling.continues(old @ceiling, 1) }
+
   delay = Random.below(max_delay.micros()) * 1us
   loop {
     invariant @ceiling.continues(old @ceiling, 0)

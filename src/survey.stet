@@ -56,11 +56,17 @@ pub type Survey {
   claim every method {
     if succeeds { @keeps_gates(old self) }
   }
+  claim every method { @judge.limit == old @judge.limit }
+
+// The limits that are in force.
+pub spec fn Survey.has_limits(self, ceiling: Int, max_slowdown: Int) -> Bool {
+  @ceiling.limit + @sampler.ceiling.limit == ceiling and @judge.limit == max_slowdown
+}
 
 // It has the same two gates as before, and they have counted every operation and lookup since.
 spec fn Survey.keeps_gates(self, earlier: Survey) -> Bool {
   @ceiling.continues(earlier.ceiling, Walker.step.calls.size)
-    and @sampler.ceiling.continues(earlier.sampler.ceiling, Lookups.time.calls.size)
+    and @sampler.ceiling.continues(earlier.sampler.ceiling, Sampler.take_one.calls.size)
 }
 
 // Returns the walk's share of the ceiling, and the lookups'.
@@ -72,6 +78,8 @@ fn split_ceiling(total: TotalCeiling) -> (PerSecond, PerSecond) {
 }
 
 pub fn Survey.new(settings: Settings) -> Survey {
+  claim result.has_limits(settings.ceiling, settings.max_slowdown)
+
   (for_walk, for_lookups) = split_ceiling(settings.ceiling)
   Survey {
     inventory: Inventory.new(),

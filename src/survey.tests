@@ -2,7 +2,7 @@
 import sim
 import system { FakeDisk, FakeStdout }
 import ./account { Cause }
-import ./fake_server { FakeLookups, FakeServer, Server, rate_between }
+import ./fake_server { FakeLookups, FakeServer, Server, busiest_second, rate_between }
 
 with Fs, Disk, FileInfo, FileControl = FakeDisk.new(),
   Server = FakeServer {},
@@ -71,12 +71,7 @@ test "the walk and the lookups together stay under the ceiling" {
     has_named_reference: each(false, true),
   })
 
-  for index, first in Server.readings {
-    for offset, last in Server.readings[index..] {
-      if last.at - first.at > 1s { break }
-      expect offset + 1 + last.examined - first.examined <= total
-    }
-  }
+  expect busiest_second(Server.readings) <= total
 }
 
 test "when the named reference is lost, it carries on with a file of its own" {
