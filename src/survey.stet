@@ -57,6 +57,7 @@ pub type Survey {
     if succeeds { @keeps_gates(old self) }
   }
   claim every method { @judge.limit == old @judge.limit }
+  claim every method except [run, learn_from] { @pace == old @pace }
 
 // The limits that are in force.
 pub spec fn Survey.has_limits(self, ceiling: Int, max_slowdown: Int) -> Bool {
@@ -101,15 +102,26 @@ pub fn Survey.is_finished(self) -> Bool { @walker.is_finished() }
 // Walks until the tree is done or the task is canceled. Either way, all that was found is written.
 // `top` and `named` let the lookups read the folder, and the reference that the user named.
 pub fn Survey.run(edit self, top: grants.Readable, named: grants.Readable) {
-  // This opens the folder, so that a wrong one is reported at once.
-  while not @walker.has_begun() {
-    invariant @keeps_gates(old self)
+  claim never uses Walker.step except [Survey.begin, Survey.stretch]
 
-    if @try_step() { continue }
-    is_stopped = Timer.sleep(@ceiling.opens_at() - Clock.monotonic()) is not :woke
-    @account.charge(:ceiling, Clock.monotonic())
-    if is_stopped { return }
+  // Each stretch is judged, against a pause that follows it, before the next one begins.
+  claim before Survey.stretch(_, _, _) { Survey.stretch.calls.size == Survey.learn_from.calls.size }
+  claim before Survey.learn_from(_, trial, _) {
+    last Survey.stretch returned (working, _)
+      and last Survey.pause returned paused
+      and trial.working == working
+      and trial.after == paused
+      and Survey.pause returned trial.before
+      and after Survey.stretch returned _ { Survey.pause called }
   }
+
+  // That one runs at the pace that the judgment left.
+  claim before Survey.stretch(survey, _, _) {
+    not Survey.learn_from called
+      or last Survey.learn_from(judged, _, _) returned _ and survey.pace == judged.pace
+  }
+
+  if not @begin() { return }
 
   var before = @pause(top, named)
   if before.reach is :nothing {
@@ -124,6 +136,7 @@ pub fn Survey.run(edit self, top: grants.Readable, named: grants.Readable) {
 
   loop {
     invariant @keeps_gates(old self)
+    invariant Survey.pause returned before
 
     (working, achieved) = @stretch(top, named)
     if @walker.is_finished() { return }
@@ -134,6 +147,22 @@ pub fn Survey.run(edit self, top: grants.Readable, named: grants.Readable) {
     @learn_from(Trial { before, working, after }, achieved)
     before = if @review_reference(after, top) { @pause(top, named) } else { after }
   }
+}
+
+// Opens the folder, so that a wrong one is reported at once. Returns false if it's canceled.
+fn Survey.begin(edit self) -> Bool {
+  claim before Walker.step(walker) { not walker.has_begun() }
+
+  while not @walker.has_begun() {
+    invariant @keeps_gates(old self)
+
+    if @try_step() { continue }
+    is_stopped = Timer.sleep(@ceiling.opens_at() - Clock.monotonic()) is not :woke
+    @account.charge(:ceiling, Clock.monotonic())
+    if is_stopped { return false }
+  }
+
+  true
 }
 
 fn Survey.learn_from(edit self, trial: Trial, achieved: Size) {
@@ -232,15 +261,25 @@ fn Survey.pause(edit self, top: grants.Readable, named: grants.Readable) -> Timi
   timing
 }
 
+// No more operations than the pace allows in that time, rounded up. In a rest, that's none.
+spec fn Survey.is_in_pace(self, operations: Int, length: Duration) -> Bool {
+  operations == 0 or (operations - 1) * 1_000_000 < @pace.rate * length.micros()
+}
+
+fn Survey.stretch_length(self) -> Duration { @sampler.interval() * lookups_per_stretch }
+
 // Works while lookups are timed. Returns their timing, and the rate that the work reached.
 fn Survey.stretch(edit self, top: grants.Readable, named: grants.Readable) -> (Timing, Size) {
-  length = @sampler.interval() * lookups_per_stretch
-  until = Clock.monotonic() + length
+  claim if succeeds { @is_in_pace(Walker.step.calls.size, @stretch_length()) }
+
+  length = @stretch_length()
+  from = Clock.monotonic()
+  until = from + length
   lent = copy @sampler
   target = copy @reference.target
   var operations = 0, failure: Failure? = none
   (_, sampled) = tasks.race(
-    () => operations = @work(until) catch e {
+    () => operations = @work(from, until) catch e {
       failure = e
       0
     },
@@ -264,9 +303,26 @@ fn Survey.stretch(edit self, top: grants.Readable, named: grants.Readable) -> (T
 }
 
 // Walks at the current pace until the time comes. Returns the number of operations.
-fn Survey.work(edit self, until: MonotonicTime) -> Size {
-  var metronome = Metronome.new(@pace.rate, Clock.monotonic()), operations = 0
+fn Survey.work(edit self, from: MonotonicTime, until: MonotonicTime) -> Size {
+  claim if succeeds {
+    result == Walker.step.calls.size and @is_in_pace(result, until - from)
+  }
+
+  // Each operation is a beat of one metronome, whose claims say that they don't come in bursts.
+  claim Metronome.new.calls.size <= 1
+  claim before Metronome.beat(metronome, now) {
+    metronome.rate == (old @pace).rate
+      and metronome.times.size + 1 == Walker.step.calls.size
+      and Clock.monotonic returned now
+  }
+
+  var metronome = Metronome.new(@pace.rate, from), operations = 0
   while not @walker.is_finished() and tasks.yield_now() {
+    invariant @keeps_gates(old self) and @pace == old @pace
+    invariant metronome.rate == @pace.rate and metronome.started == from
+    invariant operations == metronome.times.size and operations == Walker.step.calls.size
+    invariant @is_in_pace(operations, until - from)
+
     now = Clock.monotonic()
     if now >= until { break }
 
@@ -286,6 +342,10 @@ fn Survey.work(edit self, until: MonotonicTime) -> Size {
 
 // Does one operation, unless the ceiling forbids it.
 fn Survey.try_step(edit self) -> Bool {
+  claim if succeeds {
+    Walker.step.calls.size == if result { 1 } else { 0 }
+  }
+
   outcome = @ceiling.run(() => @walker.step()) catch e { fail Failure.cannot_start(e) }
   finding = outcome else return false
   @inventory.add(finding)
