@@ -20,10 +20,49 @@ fn can_be_granted(real_path: Str) -> Bool {
 expect can_be_granted(each("/root", "/system/dev"))
 expect not can_be_granted(each("/", "/dev", "/dev/shm/app", "/proc", "/sys"))
 
+// The limits in package.stet would allow any arguments. A command with a NUL in it has no words,
+// and starts nothing.
+spec fn is_this_program(command: exec.Command, arguments: [system.Setting]) -> Bool {
+  words = exec.argv_of(command)
+  words.is_empty()
+    or words.size == arguments.size + 1
+      and words[0] == "/proc/self/exe"
+      and every i in 0..arguments.size { words[i + 1] == arguments[i] }
+}
+
+spec fn only_grants(start: exec.Start, real_path: Str) -> Bool {
+  start.settings.size == 1
+    and start.settings[0].name == "YIELDWALK_HOME"
+    and start.settings[0].value == real_path
+    and not start.settings[0].unsets_
+    and not real_path.is_empty()
+    and start.env.is_empty()
+    and start.folder is none
+    and start.open_folder is none
+    and start.user is none
+}
+
 // If this returns, the walk goes on as it is. It will report a wrong folder, and say so if the
 // lookups can't read it.
 pub fn start_again_if_home(folder: Path) {
   claim never uses files except [Lookups.is_home, io.real_path, exec.replace]
+  claim exec.replace.calls.size <= 1
+
+  // It only starts this program, with the arguments that it was given.
+  claim before exec.replace(command, _) {
+    any Env.args() returned arguments { is_this_program(command, arguments) }
+  }
+
+  // All that it adds is the variable, which has the real path of this folder.
+  claim before exec.replace(_, start) {
+    any io.real_path(path) returned real_path {
+      path == folder and can_be_granted(real_path) and only_grants(start, real_path)
+    }
+  }
+
+  claim before exec.replace(_, _) {
+    Lookups.is_home(system.raw_name_bytes(folder.display())) returned true
+  }
 
   if not Lookups.is_home(system.raw_name_bytes(folder.display())) { return }
   real_path = io.real_path(folder) catch _ { return }

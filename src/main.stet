@@ -64,6 +64,18 @@ claim before Survey.run(survey, _, _) {
 
 claim before Walker.step(_) { priority.lower called }
 
+// It only starts again for the folder that was named, and never once it has done so.
+claim before home.start_again_if_home(folder) {
+  not home.start_again_if_home called
+    and settings.path("YIELDWALK_HOME") returned none
+    and any cli.read<Options>(_, _, _, _, _) returned options { folder == options.folder.path() }
+}
+
+// The folder that's walked is the one that was named.
+claim before Walker.new(top) {
+  any cli.read<Options>(_, _, _, _, _) returned options { top == options.folder.path() }
+}
+
 // The lookups of a new start would inherit a lowered priority.
 claim before home.start_again_if_home(_) { not priority.lower called }
 

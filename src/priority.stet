@@ -17,6 +17,8 @@ pub fn lower() {
 // for seconds, with its folder locked against anyone who wants to add a file there. Whoever has
 // chosen the idle class anyway keeps it.
 fn lower_disk_priority() {
+  claim never uses files except [exec.output]
+
   if exec.output("ionice -p {Process.pid()}", timeout: 30s).trim() == "idle" { return }
   _ = exec.output("ionice -c 2 -n 7 -p {Process.pid()}", timeout: 30s)
 }
