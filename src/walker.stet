@@ -12,6 +12,7 @@ import system { At, FsError, OpenFile }
 import tasks
 import unix { Metadata }
 import ./forecast { Branch }
+import ./route { Route }
 
 // The system refuses a path of about 4,096 bytes. So a folder that's this far below the last anchor
 // becomes one, and a tree of any depth needs only a few open folders.
@@ -30,22 +31,12 @@ type Stage = opening_top | opening | reading | listing | examining | finished
 // An open folder, from which those below it are opened.
 type Anchor { folder: OpenFile, prefix_size: Size }
 
-// A folder on the way from the top to where the walk is.
-type Level {
-  prefix_size: Size,
-  subfolders: List<List<u8>> = [],  // those still to walk, with the next one last
-  entered: Int = 0,                 // how many subfolders the walk has gone into
-  examined_at: Int = 0,             // the count of operations when the folder's own names were done
-}
-
 pub type Walker {
   pub readonly operations: Int = 0,
   top: Path,
   stage: Stage = :opening_top,
-  prefix: List<u8> = [],  // the current folder's path and a slash, or nothing for the top
+  route: Route = Route.new(),
   folder: OpenFile? = none,
-  names: List<List<u8>> = [],  // those still to examine, with the next one last
-  levels: List<Level> = [Level { prefix_size: 0 }],
   anchors: List<Anchor> = [],
   folders_entered: Int = 0,
   likely_subfolders: Int = 0,  // as the current folder's listing says, for the estimate
@@ -57,7 +48,7 @@ pub fn Walker.is_finished(self) -> Bool { @stage is :finished }
 
 // Whether the top folder has been opened or listed.
 pub fn Walker.has_begun(self) -> Bool {
-  not (@stage is :opening_top | :listing and @prefix.is_empty())
+  not (@stage is :opening_top | :listing and @route.prefix.is_empty())
 }
 
 // Does the next operation. It only fails before the walk has begun.
@@ -81,7 +72,7 @@ pub fn Walker.step(edit self) -> Finding {
   }
 
   @operations += 1
-  if @stage is :examining and @names.is_empty() { @move_on() }
+  if @stage is :examining and @route.names.is_empty() { @move_on() }
   finding
 }
 
@@ -113,7 +104,7 @@ fn as_folder(path: Path) -> Path {
 }
 
 fn Walker.open_subfolder(edit self) -> Finding {
-  match Disk.open(@locate(@prefix), :read, :default) {
+  match Disk.open(@locate(@route.prefix), :read, :default) {
     :ok(folder) => {
       @folder = folder
       @stage = :reading
@@ -124,7 +115,7 @@ fn Walker.open_subfolder(edit self) -> Finding {
       :nothing
     }
     :failed(reason) => {
-      @stage = :examining
+      @start_examining()
       @folder_failure(reason)
     }
   }
@@ -134,7 +125,7 @@ fn Walker.read_names(edit self) -> Finding {
   folder = @folder else panic("a folder is open while it's read")
   finding: Finding = match FileInfo.read_names(folder, false) {
     :ok(batch) if not batch.is_empty() => {
-      for entry in batch { @names.push(entry.name) }
+      for entry in batch { @route.add_name(entry.name) }
       @likely_subfolders += batch.count(entry => entry.kind is :folder)
       return :nothing
     }
@@ -147,12 +138,13 @@ fn Walker.read_names(edit self) -> Finding {
 }
 
 fn Walker.list_unopened(edit self) -> Finding {
-  @names = list_names(@locate(@prefix)) catch reason {
+  names = list_names(@locate(@route.prefix)) catch reason {
     if not @has_begun() { fail io.error(@top, reason) }
-    @stage = :examining
+    @start_examining()
     return @folder_failure(reason)
   }
 
+  for name in take names { @route.add_name(name) }
   @start_examining()
   :nothing
 }
@@ -168,64 +160,52 @@ fn list_names(folder: At) -> List<List<u8>> {
 }
 
 fn Walker.start_examining(edit self) {
-  put_in_order(edit @names)
-  @names.reverse()
+  @route.end_names()
   @stage = :examining
-}
-
-// The system may give a name twice if the folder changes between two batches.
-fn put_in_order(edit names: List<List<u8>>) {
-  // No name is lost or made up, and none is there twice.
-  claim every name in old names { names.has(name) }
-  claim every name in names { (old names).has(name) }
-  claim every i in 1..names.size { names[i - 1] < names[i] }
-
-  names.sort()
-  names.dedup()
 }
 
 fn Walker.folder_failure(self, reason: FsError) -> Finding {
   if reason is :missing | :not_folder { return :vanished }
-  :unread_folder(copy @prefix.strip_suffix("/") else ".".bytes, reason)
+  :unread_folder(copy @route.prefix.strip_suffix("/") else ".".bytes, reason)
 }
 
 fn Walker.examine_next(edit self) -> Finding {
-  name = @names.pop() else panic("a folder is left once it has no more names")
-  path = concat([@prefix, name])
+  name = @route.next_name()
+  path = concat([@route.prefix, name])
   at = if @folder is some(folder) { folder.entry(name) } else { @locate(path) }
   match FileInfo.stat(at, false) {
     :ok(details) => {
-      if details.kind is :folder { @levels[@levels.size - 1].subfolders.push(name) }
+      @route.pass(if details.kind is :folder { :folder } else { :other })
       :entry(path, details)
     }
-    :failed(:missing) => :vanished
-    :failed(reason) => :unexamined(path, reason)
+    :failed(:missing) => {
+      @route.pass(:gone)
+      :vanished
+    }
+    :failed(reason) => {
+      @route.pass(:other)
+      :unexamined(path, reason)
+    }
   }
 }
 
 // Leaves the current folder, and chooses the next one to open.
 fn Walker.move_on(edit self) {
-  @levels[@levels.size - 1].subfolders.reverse()
-  @levels[@levels.size - 1].examined_at = @operations
+  @route.turn_to_subfolders(@operations)
   @likely_subfolders = 0
   if @folder.take() is some(folder) and @needs_anchor() {
-    @anchors.push(Anchor { folder, prefix_size: @prefix.size })
+    @anchors.push(Anchor { folder, prefix_size: @route.prefix.size })
   }
 
-  while edit @levels.last() is some(level) {
-    if level.subfolders.pop() is some(name) {
-      level.entered += 1
+  while not @route.is_finished() {
+    if @route.enter_subfolder() {
       @folders_entered += 1
-      @prefix.truncate(level.prefix_size)
-      @prefix.extend(name)
-      @prefix.push('/')
-      @levels.push(Level { prefix_size: @prefix.size })
       @stage = :opening
       return
     }
 
-    if @anchors.last()?.prefix_size == level.prefix_size { _ = @anchors.pop() }
-    @levels.pop()
+    if @anchors.last()?.prefix_size == @route.prefix.size { _ = @anchors.pop() }
+    @route.leave_folder()
   }
 
   @stage = :finished
@@ -233,12 +213,12 @@ fn Walker.move_on(edit self) {
 
 fn Walker.needs_anchor(self) -> Bool {
   anchor = @anchors.last() else return true
-  @prefix.size - anchor.prefix_size >= anchor_spacing
+  @route.prefix.size - anchor.prefix_size >= anchor_spacing
 }
 
 // A guess, since folders that haven't been opened may hold anything.
 pub fn Walker.operations_left(self) -> F64 {
-  var branches = @levels.map(level => if level.entered == 0 {
+  var branches = @route.levels.map(level => if level.entered == 0 {
     Branch { entered: 0, waiting: max(@likely_subfolders, level.subfolders.size), spent: 0 }
   } else {
     Branch {
@@ -249,12 +229,12 @@ pub fn Walker.operations_left(self) -> F64 {
   })
 
   // Nothing is known yet of a folder that has given no names, so it counts as still waiting.
-  if @stage is :opening | :reading | :listing and @names.is_empty() and branches.size > 1 {
+  if @stage is :opening | :reading | :listing and @route.names.is_empty() and branches.size > 1 {
     branches.truncate(branches.size - 1)
     edit parent = branches[branches.size - 1]
     parent.entered -= 1
     parent.waiting += 1
   }
 
-  forecast.operations_left(branches, @names.size, @folders_entered)
+  forecast.operations_left(branches, @route.names.size, @folders_entered)
 }
