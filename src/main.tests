@@ -149,6 +149,7 @@ test "it warns of a deadline that it will miss, and still finishes" {
 }
 
 test "--ceiling is the most that it does in a second, and is 1,000 unless it's given" {
+  set_time_limit(120s)
   (option, ceiling) = each(("--ceiling 40", 40), ("--ceiling 300", 300), ("", 1000))
   with_tool(() => {
     add_files(ceiling * 10)
