@@ -12,7 +12,7 @@ import system { At, FsError, OpenFile }
 import tasks
 import unix { Metadata }
 import ./forecast { Branch }
-import ./route { Route }
+import ./route { Route, Sighting }
 
 // The system refuses a path of about 4,096 bytes. So a folder that's this far below the last anchor
 // becomes one, and a tree of any depth needs only a few open folders.
@@ -41,6 +41,8 @@ pub type Walker {
   folders_entered: Int = 0,
   likely_subfolders: Int = 0,  // as the current folder's listing says, for the estimate
 }
+  claim @route.is_reading == (@stage is :opening_top | :opening | :reading | :listing)
+  claim @route.is_finished() == (@stage is :finished)
 
 pub fn Walker.new(top: Path) -> Walker { Walker { top } }
 
@@ -77,6 +79,8 @@ pub fn Walker.step(edit self) -> Finding {
 }
 
 fn Walker.open_top(edit self) -> Finding {
+  proved require @stage is :opening_top
+
   match Disk.open(@locate([]), :read, :default) {
     :ok(folder) => {
       @folder = folder
@@ -104,6 +108,8 @@ fn as_folder(path: Path) -> Path {
 }
 
 fn Walker.open_subfolder(edit self) -> Finding {
+  proved require @stage is :opening
+
   match Disk.open(@locate(@route.prefix), :read, :default) {
     :ok(folder) => {
       @folder = folder
@@ -122,6 +128,8 @@ fn Walker.open_subfolder(edit self) -> Finding {
 }
 
 fn Walker.read_names(edit self) -> Finding {
+  proved require @stage is :reading
+
   folder = @folder else panic("a folder is open while it's read")
   finding: Finding = match FileInfo.read_names(folder, false) {
     :ok(batch) if not batch.is_empty() => {
@@ -138,6 +146,8 @@ fn Walker.read_names(edit self) -> Finding {
 }
 
 fn Walker.list_unopened(edit self) -> Finding {
+  proved require @stage is :listing
+
   names = list_names(@locate(@route.prefix)) catch reason {
     if not @has_begun() { fail io.error(@top, reason) }
     @start_examining()
@@ -160,6 +170,8 @@ fn list_names(folder: At) -> List<List<u8>> {
 }
 
 fn Walker.start_examining(edit self) {
+  proved require @route.is_reading
+
   @route.end_names()
   @stage = :examining
 }
@@ -170,27 +182,32 @@ fn Walker.folder_failure(self, reason: FsError) -> Finding {
 }
 
 fn Walker.examine_next(edit self) -> Finding {
+  proved require @stage is :examining
+
   name = @route.next_name()
   path = concat([@route.prefix, name])
   at = if @folder is some(folder) { folder.entry(name) } else { @locate(path) }
-  match FileInfo.stat(at, false) {
-    :ok(details) => {
-      @route.pass(if details.kind is :folder { :folder } else { :other })
-      :entry(path, details)
-    }
-    :failed(:missing) => {
-      @route.pass(:gone)
-      :vanished
-    }
-    :failed(reason) => {
-      @route.pass(:other)
-      :unexamined(path, reason)
-    }
+  answer = FileInfo.stat(at, false)
+  @route.pass(sighting_of(answer))
+  match answer {
+    :ok(details) => :entry(path, details)
+    :failed(:missing) => :vanished
+    :failed(reason) => :unexamined(path, reason)
+  }
+}
+
+fn sighting_of(answer: FileInfo.stat) -> Sighting {
+  match answer {
+    :ok(details) if details.kind is :folder => :folder
+    :failed(:missing) => :gone
+    else => :other
   }
 }
 
 // Leaves the current folder, and chooses the next one to open.
 fn Walker.move_on(edit self) {
+  proved require @stage is :examining and @route.names.is_empty()
+
   @route.turn_to_subfolders(@operations)
   @likely_subfolders = 0
   if @folder.take() is some(folder) and @needs_anchor() {
@@ -198,6 +215,8 @@ fn Walker.move_on(edit self) {
   }
 
   while not @route.is_finished() {
+    invariant not @route.is_reading and @route.names.is_empty()
+
     if @route.enter_subfolder() {
       @folders_entered += 1
       @stage = :opening
