@@ -109,7 +109,24 @@ pub fn Route.new() -> Route { Route {} }
 
 pub fn Route.is_finished(self) -> Bool { @levels.is_empty() }
 
-pub fn Route.add_name(edit self, take name: Name) {
+pub fn Route.add_names(edit self, take names: List<List<u8>>) {
+  proved require @is_reading
+  claim @is_reading and @prefix == old @prefix and @levels == old @levels
+  claim @history == History { ..old @history, given: @history.given }
+  claim (old @history).given.is_prefix_of(@history.given)
+  claim every name in old names { @history.given.has(@prefix + name) }
+
+  for at, name in take names {
+    invariant @is_reading and @prefix == old @prefix and @levels == old @levels
+    invariant @history == History { ..old @history, given: @history.given }
+    invariant (old @history).given.is_prefix_of(@history.given)
+    invariant every added in (old names)[..at] { @history.given.has(@prefix + added) }
+
+    @add_name(name)
+  }
+}
+
+fn Route.add_name(edit self, take name: Name) {
   proved require @is_reading
 
   proof splits_back(@prefix, name)
@@ -175,9 +192,13 @@ pub fn Route.enter_subfolder(edit self) -> Bool {
   @prefix.extend(name)
   @prefix.push('/')
   @levels.push(Level { prefix_size: @prefix.size, prefix: proof_only(@prefix) })
-  @history = proof_only(History { ..@history, entered: @history.entered + [@prefix] })
+  @history = proof_only(@history.after_entering(@prefix))
   @is_reading = proof_only(true)
   true
+}
+
+pub spec fn History.after_entering(self, prefix: [u8]) -> History {
+  History { ..self, entered: @entered + [prefix] }
 }
 
 pub fn Route.leave_folder(edit self) {

@@ -35,7 +35,7 @@ pub type Walker {
   pub readonly operations: Int = 0,
   top: Path,
   stage: Stage = :opening_top,
-  route: Route = Route.new(),
+  pub readonly route: Route = Route.new(),
   folder: OpenFile? = none,
   anchors: List<Anchor> = [],
   folders_entered: Int = 0,
@@ -64,6 +64,47 @@ pub fn Walker.step(edit self) -> Finding {
   claim before Disk.open(_, mode, _) { mode is :read }
   claim before FileInfo.stat(_, follow) { not follow }
 
+  // The route lists just what's found, so its claims are about the findings.
+  spec before = old @route.history
+  claim @route.history.listed == before.listed + if succeeds { paths_in(result) } else { [] }
+
+  // It's told each name that the system gives, and only takes the system's word that one is gone.
+  claim before.given.is_prefix_of(@route.history.given)
+  claim every FileInfo.read_names(_, _) returned answer {
+    if answer is :ok(batch) {
+      every entry in batch { @route.history.given.has(old @route.prefix + entry.name) }
+    }
+  }
+
+  claim every Fs.list(_) returned answer {
+    if answer is :ok(names) {
+      every name in names {
+        @route.history.given.has(old @route.prefix + system.raw_name_bytes(name))
+      }
+    }
+  }
+
+  claim @route.history.gone == before.gone
+    or FileInfo.stat returned :failed(:missing)
+      and @route.history.gone
+        == before.gone + [old @route.prefix + ((old @route.names).last() else [])]
+
+  // An entry has the details that the system gave, and one that's a folder is kept for later.
+  claim before.folders.is_prefix_of(@route.history.folders)
+  claim if succeeds and result is :entry(path, details) {
+    FileInfo.stat returned :ok(details)
+      and (details.kind != :folder or @route.history.folders.has(path))
+  }
+
+  // A folder's names are read to the end, unless it's gone or that's reported.
+  claim @route.history.entered == before.entered
+    or @route.history.entered == before.entered + [@route.prefix] and @route.is_reading
+  claim if succeeds and old @route.is_reading {
+    @route.is_reading and @route.history.entered == before.entered
+      or has_no_more_names()
+      or result is :unread_folder(_, _)
+  }
+
   finding = match @stage {
     :opening_top => @open_top()
     :opening => @open_subfolder()
@@ -76,6 +117,20 @@ pub fn Walker.step(edit self) -> Finding {
   @operations += 1
   if @stage is :examining and @route.names.is_empty() { @move_on() }
   finding
+}
+
+pub spec fn paths_in(finding: Finding) -> [List<u8>] {
+  match finding {
+    :entry(path, _) | :unexamined(path, _) => [path]
+    :unread_folder(_, _) | :vanished | :nothing => []
+  }
+}
+
+// The system has given the last of a folder's names, or said that there's no such folder.
+spec fn has_no_more_names() -> Bool {
+  FileInfo.read_names returned :ok([]) | :failed(:missing | :not_folder)
+    or Fs.list returned :ok(_) | :failed(:missing | :not_folder)
+    or Disk.open returned :failed(:missing | :not_folder)
 }
 
 fn Walker.open_top(edit self) -> Finding {
@@ -133,7 +188,7 @@ fn Walker.read_names(edit self) -> Finding {
   folder = @folder else panic("a folder is open while it's read")
   finding: Finding = match FileInfo.read_names(folder, false) {
     :ok(batch) if not batch.is_empty() => {
-      for entry in batch { @route.add_name(entry.name) }
+      @route.add_names(batch.map(entry => entry.name))
       @likely_subfolders += batch.count(entry => entry.kind is :folder)
       return :nothing
     }
@@ -154,7 +209,7 @@ fn Walker.list_unopened(edit self) -> Finding {
     return @folder_failure(reason)
   }
 
-  for name in take names { @route.add_name(name) }
+  @route.add_names(names)
   @start_examining()
   :nothing
 }
@@ -207,6 +262,8 @@ fn sighting_of(answer: FileInfo.stat) -> Sighting {
 // Leaves the current folder, and chooses the next one to open.
 fn Walker.move_on(edit self) {
   proved require @stage is :examining and @route.names.is_empty()
+  claim @route.history == old @route.history
+    or @route.is_reading and @route.history == (old @route.history).after_entering(@route.prefix)
 
   @route.turn_to_subfolders(@operations)
   @likely_subfolders = 0
@@ -216,6 +273,7 @@ fn Walker.move_on(edit self) {
 
   while not @route.is_finished() {
     invariant not @route.is_reading and @route.names.is_empty()
+    invariant @route.history == old @route.history
 
     if @route.enter_subfolder() {
       @folders_entered += 1
