@@ -15,21 +15,38 @@ pub type Inventory {
   pub readonly listed: Int = 0,
   pub readonly vanished: Int = 0,
   pub readonly unreadable: Int = 0,
-  unwritten: Text = "",
+  pub readonly unwritten: Text = "",
+  pub readonly paths: ProofOnly<List<List<u8>>> = proof_only([]),  // that of each line so far
 }
+  claim @listed == @paths.size and @unreadable >= 0
 
 pub fn Inventory.new() -> Inventory { Inventory {} }
 
 pub fn Inventory.add(edit self, finding: Finding) {
+  claim @paths == old @paths + walker.paths_in(finding)
+  claim @unreadable == old @unreadable + if walker.is_unreadable(finding) { 1 } else { 0 }
+  claim if walker.is_unreadable(finding) { Log.line called }
+
+  // An entry adds one line, which has its path. Nothing else adds any.
+  claim match finding {
+    :entry(path, _) => any json.encode<Line>(line) returned text {
+      line.path == system.escaped_name(path) and @unwritten == old @unwritten + text + "\n"
+    }
+    :unexamined(path, _) => any json.encode<UnexaminedLine>(line) returned text {
+      line.path == system.escaped_name(path) and @unwritten == old @unwritten + text + "\n"
+    }
+    :unread_folder(_, _) | :vanished | :nothing => @unwritten == old @unwritten
+  }
+
   match finding {
-    :entry(path, details) => @add_line(json.encode(Line {
+    :entry(path, details) => @add_line(path, json.encode(Line {
       path: system.decode_file_name(path),
       kind: details.kind.name,
       size: details.size,
       modified: details.modified.seconds,
     }))
     :unexamined(path, reason) => {
-      @add_line(json.encode(UnexaminedLine {
+      @add_line(path, json.encode(UnexaminedLine {
         path: system.decode_file_name(path),
         error: reason.name,
       }))
@@ -42,10 +59,11 @@ pub fn Inventory.add(edit self, finding: Finding) {
   }
 }
 
-fn Inventory.add_line(edit self, line: Str) {
+fn Inventory.add_line(edit self, path: [u8], line: Str) {
   @unwritten.add(line)
   @unwritten.push('\n')
   @listed += 1
+  @paths = proof_only(@paths + [path])
 }
 
 fn Inventory.report_unreadable(edit self, path: [u8], reason: FsError) {
@@ -56,6 +74,8 @@ fn Inventory.report_unreadable(edit self, path: [u8], reason: FsError) {
 pub fn Inventory.should_write(self) -> Bool { @unwritten.size >= write_size }
 
 pub fn Inventory.write(edit self) {
+  claim if succeeds { io.printed() == old @unwritten and @unwritten.is_empty() }
+
   if @unwritten.is_empty() { return }
   io.write_stdout(@unwritten)
   @unwritten.clear()

@@ -6,6 +6,7 @@ import settings
 import sockets
 import ./ceiling { Ceiling }
 import ./home
+import ./inventory { Inventory }
 import ./judge { Percent }
 import ./lookups { Lookups }
 import ./priority
@@ -64,6 +65,9 @@ claim before Survey.run(survey, _, _) {
 
 claim before Walker.step(_) { priority.lower called }
 
+// Nothing but the inventory goes to standard output, apart from --help.
+claim never uses Stdout except [Inventory.write, cli.read, cli.report]
+
 // It only starts again for the folder that was named, and never once it has done so.
 claim before home.start_again_if_home(folder) {
   not home.start_again_if_home called
@@ -104,6 +108,12 @@ fn print_account(survey: Survey, deadline: Deadline?) {
 }
 
 fn run(options: Options, home_folder: Path?) -> u8 {
+  claim if succeeds and result == 0 {
+    any Survey.run(survey, _, _) returned _ {
+      survey.is_complete() and survey.inventory.unwritten.is_empty()
+    }
+  }
+
   priority.lower()
   var survey = Survey.new(Settings {
     folder: options.folder.path(),
@@ -121,7 +131,7 @@ fn run(options: Options, home_folder: Path?) -> u8 {
   top = home_folder else places[0].path()
   survey.run(grants.readable(top), grants.readable(places[1].path()))
   print_account(survey, options.deadline)
-  if survey.is_finished() and survey.inventory.unreadable == 0 { 0 } else { 1 }
+  if survey.is_complete() { 0 } else { 1 }
 }
 
 fn report_failure(failure: Failure) -> u8 {

@@ -44,6 +44,8 @@ pub fn progress(at: Progress, now: Moment) -> Text {
 }
 
 pub fn outcome(inventory: Inventory, elapsed: Duration, is_finished: Bool) -> Text {
+  claim result.starts_with("Complete") == (is_finished and inventory.unreadable == 0)
+
   state = if is_finished and inventory.unreadable == 0 { "Complete" } else { "INCOMPLETE" }
   var text =
     "{state}: listed {inventory.listed.with_noun("entry", "entries")} in {time_text(elapsed)}."

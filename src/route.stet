@@ -92,17 +92,18 @@ pub spec fn History.stays(self, path: [u8]) -> Bool {
 }
 
 pub proof fn lists_what_stays(route: Route, path: [u8]) {
-  require route.is_finished(), route.history.stays(path)
   decreases path.size
-  claim route.history.listed.count_of(path) == 1
+  claim route.history.listed.count_of(path) <= 1
+  claim if route.is_finished() and route.history.stays(path) {
+    route.history.listed.count_of(path) == 1
+  }
 
+  counts_once(route.history.listed, path)
   prefix = prefix_of(path)
   if not prefix.is_empty() {
     lists_what_stays(route, prefix[..prefix.size - 1])
     prove prefix[..prefix.size - 1] + "/" == prefix
   }
-
-  counts_once(route.history.listed, path)
 }
 
 pub fn Route.new() -> Route { Route {} }

@@ -12,6 +12,7 @@ import ./metronome { Metronome }
 import ./pace { Pace }
 import ./reference { Reference, Target }
 import ./report { Progress }
+import ./route
 import ./sampler { Sampler, Timing }
 import ./walker { Walker }
 
@@ -53,6 +54,10 @@ pub type Survey {
   progress_every: Duration,
   next_progress: Duration = 0s,  // counted from the start
 }
+  // The inventory has a line for each entry that the walker has found, and no others.
+  claim @inventory.paths == @walker.route.history.listed
+  claim @walker.has_missed == (@inventory.unreadable > 0)
+
   claim every method {
     if succeeds { @keeps_gates(old self) }
   }
@@ -99,10 +104,27 @@ pub fn Survey.new(settings: Settings) -> Survey {
 
 pub fn Survey.is_finished(self) -> Bool { @walker.is_finished() }
 
+pub fn Survey.is_complete(self) -> Bool {
+  claim result == (@walker.route.is_finished() and not @walker.has_missed)
+
+  @is_finished() and @inventory.unreadable == 0
+}
+
+// No path is ever listed twice, and a finished walk has listed each entry that stayed in place.
+pub proof fn lists_exactly_once(survey: Survey, path: [u8]) {
+  claim survey.inventory.paths.count_of(path) <= 1
+  claim if survey.is_finished() and survey.walker.route.history.stays(path) {
+    survey.inventory.paths.count_of(path) == 1
+  }
+
+  route.lists_what_stays(survey.walker.route, path)
+}
+
 // Walks until the tree is done or the task is canceled. Either way, all that was found is written.
 // `top` and `named` let the lookups read the folder, and the reference that the user named.
 pub fn Survey.run(edit self, top: grants.Readable, named: grants.Readable) {
   claim never uses Walker.step except [Survey.begin, Survey.stretch]
+  claim if succeeds and (old @inventory).unwritten.is_empty() { @inventory.unwritten.is_empty() }
 
   // Each stretch is judged, against a pause that follows it, before the next one begins.
   claim before Survey.stretch(_, _, _) { Survey.stretch.calls.size == Survey.learn_from.calls.size }
@@ -152,9 +174,10 @@ pub fn Survey.run(edit self, top: grants.Readable, named: grants.Readable) {
 // Opens the folder, so that a wrong one is reported at once. Returns false if it's canceled.
 fn Survey.begin(edit self) -> Bool {
   claim before Walker.step(walker) { not walker.has_begun() }
+  claim @inventory.unwritten == old @inventory.unwritten
 
   while not @walker.has_begun() {
-    invariant @keeps_gates(old self)
+    invariant @keeps_gates(old self) and @inventory.unwritten == old @inventory.unwritten
 
     if @try_step() { continue }
     is_stopped = Timer.sleep(@ceiling.opens_at() - Clock.monotonic()) is not :woke
@@ -271,6 +294,7 @@ fn Survey.stretch_length(self) -> Duration { @sampler.interval() * lookups_per_s
 // Works while lookups are timed. Returns their timing, and the rate that the work reached.
 fn Survey.stretch(edit self, top: grants.Readable, named: grants.Readable) -> (Timing, Size) {
   claim if succeeds { @is_in_pace(Walker.step.calls.size, @stretch_length()) }
+  claim if succeeds { @inventory.unwritten.is_empty() }
 
   length = @stretch_length()
   from = Clock.monotonic()
@@ -342,6 +366,7 @@ fn Survey.work(edit self, from: MonotonicTime, until: MonotonicTime) -> Size {
 
 // Does one operation, unless the ceiling forbids it.
 fn Survey.try_step(edit self) -> Bool {
+  claim if not (old @walker).has_begun() { @inventory.unwritten == old @inventory.unwritten }
   claim if succeeds {
     Walker.step.calls.size == if result { 1 } else { 0 }
   }

@@ -33,6 +33,7 @@ type Anchor { folder: OpenFile, prefix_size: Size }
 
 pub type Walker {
   pub readonly operations: Int = 0,
+  pub readonly has_missed: ProofOnly<Bool> = proof_only(false),  // something couldn't be read
   top: Path,
   stage: Stage = :opening_top,
   pub readonly route: Route = Route.new(),
@@ -63,10 +64,12 @@ pub fn Walker.step(edit self) -> Finding {
   claim never uses files except [Disk.open, FileInfo.read_names, Fs.list, FileInfo.stat]
   claim before Disk.open(_, mode, _) { mode is :read }
   claim before FileInfo.stat(_, follow) { not follow }
+  claim if succeeds and not (old self).has_begun() { result is :nothing }
 
   // The route lists just what's found, so its claims are about the findings.
   spec before = old @route.history
   claim @route.history.listed == before.listed + if succeeds { paths_in(result) } else { [] }
+  claim @has_missed == (old @has_missed or succeeds and is_unreadable(result))
 
   // It's told each name that the system gives, and only takes the system's word that one is gone.
   claim before.given.is_prefix_of(@route.history.given)
@@ -115,6 +118,7 @@ pub fn Walker.step(edit self) -> Finding {
   }
 
   @operations += 1
+  @has_missed = proof_only(@has_missed or is_unreadable(finding))
   if @stage is :examining and @route.names.is_empty() { @move_on() }
   finding
 }
@@ -124,6 +128,10 @@ pub spec fn paths_in(finding: Finding) -> [List<u8>] {
     :entry(path, _) | :unexamined(path, _) => [path]
     :unread_folder(_, _) | :vanished | :nothing => []
   }
+}
+
+pub spec fn is_unreadable(finding: Finding) -> Bool {
+  finding is :unexamined(_, _) | :unread_folder(_, _)
 }
 
 // The system has given the last of a folder's names, or said that there's no such folder.
