@@ -5,7 +5,7 @@
 // entered in turn, and it's left.
 part proofs/route
 
-pub type Name = List<u8> where not it.has('/')
+pub type Name = List<u8> where not it.is_empty() and not it.has('/')
 
 // What examining a name showed. An entry that can't be examined is `other`.
 pub type Sighting = gone | folder | other

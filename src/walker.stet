@@ -8,7 +8,7 @@
 // Stet won't open a folder in /proc, but will list one. So if opening a folder is denied, the next
 // operation tries to list it whole, and its entries are then examined by their paths.
 import io
-import system { At, FsError, OpenFile }
+import system { At, FileId, FsError, OpenFile }
 import tasks
 import unix { Metadata }
 import ./forecast { Branch }
@@ -31,6 +31,9 @@ type Stage = opening_top | opening | reading | listing | examining | finished
 // An open folder, from which those below it are opened.
 type Anchor { folder: OpenFile, prefix_size: Size }
 
+// A folder that the walk has opened, and where in the tree it was.
+spec data Opened { id: FileId, prefix: List<u8> }
+
 pub type Walker {
   pub readonly operations: Int = 0,
   pub readonly has_missed: ProofOnly<Bool> = proof_only(false),  // something couldn't be read
@@ -41,9 +44,23 @@ pub type Walker {
   anchors: List<Anchor> = [],
   folders_entered: Int = 0,
   likely_subfolders: Int = 0,  // as the current folder's listing says, for the estimate
+  opened: ProofOnly<List<Opened>> = proof_only([]),
 }
+  claim if @folder is some(folder) {
+    @opened.has(Opened { id: folder.id(), prefix: @route.prefix })
+  }
+  claim @has_anchors_on_route()
   claim @route.is_reading == (@stage is :opening_top | :opening | :reading | :listing)
   claim @route.is_finished() == (@stage is :finished)
+
+spec fn Walker.has_anchors_on_route(self) -> Bool {
+  every anchor in @anchors {
+    anchor.prefix_size <= @route.prefix.size and @opened.has(Opened {
+      id: anchor.folder.id(),
+      prefix: @route.prefix[..anchor.prefix_size],
+    })
+  }
+}
 
 pub fn Walker.new(top: Path) -> Walker { Walker { top } }
 
@@ -64,6 +81,27 @@ pub fn Walker.step(edit self) -> Finding {
   claim never uses files except [Disk.open, FileInfo.read_names, Fs.list, FileInfo.stat]
   claim before Disk.open(_, mode, _) { mode is :read }
   claim before FileInfo.stat(_, follow) { not follow }
+
+  // Each call is about the place that the route has come to, in a way that can't leave the tree.
+  spec prefix = old @route.prefix
+  spec next_path = prefix + ((old @route.names).last() else [])
+  claim before Disk.open(at, _, _) { (old self).leads_to(at, prefix) }
+  claim before Fs.list(at) { (old self).leads_to(at, prefix) }
+  claim before FileInfo.stat(at, _) { (old self).leads_to(at, next_path) }
+  claim before FileInfo.read_names(folder, _) {
+    (old @opened).has(Opened { id: folder.id(), prefix })
+  }
+
+  claim @opened == old @opened
+    or any Disk.open(_, _, _) returned :ok(folder) {
+      @opened == old @opened + [Opened { id: folder.id(), prefix }]
+    }
+
+  claim @top == old @top
+  claim if succeeds {
+    every path in paths_in(result) { path == next_path }
+  }
+
   claim if succeeds and not (old self).has_begun() { result is :nothing }
 
   // The route lists just what's found, so its claims are about the findings.
@@ -75,22 +113,20 @@ pub fn Walker.step(edit self) -> Finding {
   claim before.given.is_prefix_of(@route.history.given)
   claim every FileInfo.read_names(_, _) returned answer {
     if answer is :ok(batch) {
-      every entry in batch { @route.history.given.has(old @route.prefix + entry.name) }
+      every entry in batch { @route.history.given.has(prefix + entry.name) }
     }
   }
 
   claim every Fs.list(_) returned answer {
     if answer is :ok(names) {
       every name in names {
-        @route.history.given.has(old @route.prefix + system.raw_name_bytes(name))
+        @route.history.given.has(prefix + system.raw_name_bytes(name))
       }
     }
   }
 
   claim @route.history.gone == before.gone
-    or FileInfo.stat returned :failed(:missing)
-      and @route.history.gone
-        == before.gone + [old @route.prefix + ((old @route.names).last() else [])]
+    or FileInfo.stat returned :failed(:missing) and @route.history.gone == before.gone + [next_path]
 
   // An entry has the details that the system gave, and one that's a folder is kept for later.
   claim before.folders.is_prefix_of(@route.history.folders)
@@ -123,6 +159,20 @@ pub fn Walker.step(edit self) -> Finding {
   finding
 }
 
+// Whether `at` is this path in the tree. Stet follows no link below an open folder, and none that
+// leads out of a path made by `inside`. Only the top itself is named in another way.
+spec fn Walker.leads_to(self, at: At, path: [u8]) -> Bool {
+  match at {
+    :below(id, names) => any folder in @opened { folder.id == id and folder.prefix + names == path }
+    :path(whole) => if path.is_empty() {
+      whole == as_folder(@top)
+    } else {
+      whole == @top.inside(system.decode_file_name(path.strip_suffix("/") else path))
+    }
+    :in_parent(_, _) => false
+  }
+}
+
 pub spec fn paths_in(finding: Finding) -> [List<u8>] {
   match finding {
     :entry(path, _) | :unexamined(path, _) => [path]
@@ -144,11 +194,8 @@ spec fn has_no_more_names() -> Bool {
 fn Walker.open_top(edit self) -> Finding {
   proved require @stage is :opening_top
 
-  match Disk.open(@locate([]), :read, :default) {
-    :ok(folder) => {
-      @folder = folder
-      @stage = :reading
-    }
+  match Disk.open(@locate(@route.prefix), :read, :default) {
+    :ok(folder) => @start_reading(folder)
     :failed(:denied) => @stage = :listing
     :failed(reason) => fail io.error(@top, reason)
   }
@@ -159,6 +206,9 @@ fn Walker.open_top(edit self) -> Finding {
 // No link is followed from an anchor, so a folder that's swapped for one can't lead out of the
 // tree. If the top wasn't opened there may be no anchor, and `inside` keeps the path in the tree.
 fn Walker.locate(self, path: [u8]) -> At {
+  proved require @route.prefix.is_prefix_of(path)
+  claim @leads_to(result, path)
+
   if @anchors.last() is some(anchor) { return anchor.folder.below(path[anchor.prefix_size..]) }
   if path.is_empty() { return :path(as_folder(@top)) }
   names = system.decode_file_name(path.strip_suffix("/") else path)
@@ -175,8 +225,7 @@ fn Walker.open_subfolder(edit self) -> Finding {
 
   match Disk.open(@locate(@route.prefix), :read, :default) {
     :ok(folder) => {
-      @folder = folder
-      @stage = :reading
+      @start_reading(folder)
       :nothing
     }
     :failed(:denied) => {
@@ -188,6 +237,14 @@ fn Walker.open_subfolder(edit self) -> Finding {
       @folder_failure(reason)
     }
   }
+}
+
+fn Walker.start_reading(edit self, take folder: OpenFile) {
+  proved require @route.is_reading
+
+  @opened = proof_only(@opened + [Opened { id: folder.id(), prefix: @route.prefix }])
+  @folder = folder
+  @stage = :reading
 }
 
 fn Walker.read_names(edit self) -> Finding {
@@ -282,6 +339,7 @@ fn Walker.move_on(edit self) {
   while not @route.is_finished() {
     invariant not @route.is_reading and @route.names.is_empty()
     invariant @route.history == old @route.history
+    invariant @has_anchors_on_route()
 
     if @route.enter_subfolder() {
       @folders_entered += 1
@@ -289,8 +347,8 @@ fn Walker.move_on(edit self) {
       return
     }
 
-    if @anchors.last()?.prefix_size == @route.prefix.size { _ = @anchors.pop() }
     @route.leave_folder()
+    @anchors.retain(anchor => anchor.prefix_size <= @route.prefix.size)
   }
 
   @stage = :finished

@@ -89,6 +89,51 @@ test "nor is it followed from a top folder that couldn't be opened" {
   expect not found.has("a/secret")
 }
 
+// Which folders can only be listed, as in /proc.
+type Refused = no_folder | top_folder | subfolders | every_folder
+
+fn is_refused(walker: Walker, refused: Refused) -> Bool {
+  match walker.stage {
+    :opening_top => refused is :top_folder | :every_folder
+    :opening => refused is :subfolders | :every_folder
+    :reading | :listing | :examining | :finished => false
+  }
+}
+
+// The tree outside has the same names as the one inside, but its files are larger.
+test "whatever is swapped for a link at any step, nothing outside is listed or examined" {
+  set_time_limit(120s)
+  for path in ["a/b/x", "a/c/x"] {
+    add_files([path])
+    Fs.write_file("outside/{path}", "secret")
+  }
+
+  for folder in ["", "a/", "a/b/", "a/c/"] { Fs.write_file("outside/{folder}secret", "secret") }
+  file_details.make_symlink("../outside", "top/hop")
+
+  swapped = each("a", "a/b", "a/c", "a/c/x")
+  to_top = "../".repeat(swapped.count("/"))
+  target = each("{to_top}../outside/{swapped}", "/here/outside/{swapped}", "{to_top}hop/{swapped}")
+  refused = each(Refused.all)
+  swap_at = each(0..18)
+
+  var walker = Walker.new("top")
+  while not walker.is_finished() {
+    if walker.operations == swap_at {
+      place = system.any_path("top/{swapped}")
+      io.rename(place, "moved")
+      file_details.make_symlink(system.any_path(target), place)
+      expect io.stat(place) is not none  // The link does lead somewhere.
+    }
+
+    if is_refused(walker, refused) { Disk.open.answer_next(:failed(:denied)) }
+    if walker.step() is :entry(path, details) {
+      expect not path.ends_with("secret")
+      expect details.kind != :file or details.size == 1
+    }
+  }
+}
+
 test "a name that the system gives twice is listed once" {
   add_files(["a", "b"])
   FileInfo.read_names.answer_next(:ok([unix.Entry { name: "a".bytes, kind: :file }]))
