@@ -1,5 +1,5 @@
 """What several scripts ask of the kernel."""
-import ctypes, os, struct
+import ctypes, os, stat, struct
 
 ACCESS, OPEN, CLOSE_NOWRITE, IS_FOLDER, ALL_EVENTS = 0x1, 0x20, 0x10, 0x4000_0000, 0xFFF
 
@@ -28,3 +28,19 @@ class Watcher:
                 name = os.fsdecode(rest[16 : 16 + size].rstrip(b"\0"))
                 found.append((os.path.join(self.folders[watch], name), mask))
                 rest = rest[16 + size :]
+
+
+def snapshot(top):
+    """All that's known of each entry, apart from its time of access."""
+    paths = [top] + [os.path.join(folder, name) for folder, *names in os.walk(top) for name in sum(names, [])]
+    return {path: describe(path) for path in paths}
+
+
+def describe(path):
+    about = os.lstat(path)
+    contents = None
+    if stat.S_ISREG(about.st_mode):
+        with open(os.open(path, os.O_RDONLY | os.O_NOATIME), "rb") as file:
+            contents = file.read()
+    owner = about.st_mode, about.st_uid, about.st_gid
+    return owner, about.st_ino, about.st_nlink, about.st_size, about.st_mtime_ns, about.st_ctime_ns, contents

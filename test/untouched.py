@@ -1,0 +1,46 @@
+#!/usr/bin/env python3
+"""A real walk leaves every file as it was, and reads none but its reference."""
+import concurrent.futures, os, subprocess
+from kernel import ACCESS, CLOSE_NOWRITE, IS_FOLDER, OPEN, Watcher, snapshot
+
+
+def check(place, home, options, reference):
+    for folder in ["top/orders/empty", "beside"]:
+        os.makedirs(f"{place}/{folder}")
+    files = ["top/oldest", "top/named", "beside/named"] + [f"top/orders/{number}" for number in range(700)]
+    for age, name in enumerate(files):
+        with open(f"{place}/{name}", "w") as file:
+            file.write("soup")
+        os.utime(f"{place}/{name}", (0, age))  # A plain read would update so old a time of access.
+    os.mkfifo(f"{place}/top/pipe")
+    os.symlink("../beside/named", f"{place}/top/link")
+    os.link(f"{place}/top/named", f"{place}/top/second-name")
+
+    before, watcher = snapshot(place), Watcher(place)
+    command = [os.environ["PROGRAM"], "top", "--max-slowdown", "1000000", "--progress-every", "1s", *options]
+    variables = {**os.environ, "HOME": os.path.abspath(f"{place}/{home}")}
+    done = subprocess.run(command, cwd=place, env=variables, capture_output=True, text=True)
+    events = watcher.events()
+    assert done.returncode == 0 and len(done.stdout.splitlines()) == 707, done.stderr
+
+    # Nothing is changed even for a moment, or opened to write.
+    assert all(mask & ~(OPEN | ACCESS | CLOSE_NOWRITE | IS_FOLDER) == 0 for _, mask in events), events
+    assert all(os.stat(f"{place}/{name}").st_atime == 0 for name in files)
+    assert snapshot(place) == before
+
+    opened = {os.path.relpath(path, place) for path, mask in events if not mask & IS_FOLDER}
+    assert opened == reference, (place, opened)
+    was_read = any(mask == ACCESS for _, mask in events)
+    assert ("disk lookups" in done.stderr) == was_read, done.stderr
+
+
+cases = [
+    ("beside-home", "beside", [], {"top/oldest"}),
+    ("home", "top", [], {"top/oldest"}),
+    ("above-home", "top/orders", [], set()),
+    ("named-inside", "beside", ["--reference", "top/named"], {"top/named"}),
+    ("named-outside", "top", ["--reference", "beside/named"], {"beside/named"}),
+    ("named-folder", "beside", ["--reference", "top/orders"], set()),
+]
+with concurrent.futures.ThreadPoolExecutor(len(cases)) as pool:
+    list(pool.map(lambda case: check(*case), cases))
