@@ -66,6 +66,7 @@ pub fn Judge.new(limit: Percent) -> Judge { Judge { limit } }
 
 pub fn Judge.decide(edit self, trial: Trial) -> Verdict {
   claim result.is_over_limit == exceeds(trial, @limit)
+  claim if trial.working.mean <= max(trial.before.mean, trial.after.mean) { result != :causing }
   claim @limit == old @limit
 
   if @pauses.size == remembered_rounds { @pauses.pop_front() }

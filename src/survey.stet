@@ -192,6 +192,9 @@ fn Survey.learn_from(edit self, trial: Trial, achieved: Size) {
   // Whatever the deadline, a round that went over the limit is followed by a slower one, or a rest.
   claim if judge.exceeds(trial, old @judge.limit) { @pace.rate < old @pace.rate or @pace.rate == 0 }
 
+  // Any other round costs it no speed, however slow the lookups were throughout.
+  claim if not judge.exceeds(trial, old @judge.limit) { @pace.rate >= old @pace.rate }
+
   // If the reference was lost along the way, quick lookups are no reason to speed up.
   if trial.before.reach != trial.after.reach and trial.slowdown() <= @judge.limit { return }
 
