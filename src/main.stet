@@ -33,6 +33,7 @@ claim before Lookups.time(_, _, _, _) inside Ceiling.run {
   last Ceiling.allows returned true and not Lookups.time called
 }
 
+// So a count of `take_one`'s calls is a count of lookups.
 claim before Lookups.time(_, _, _, _) inside Sampler.take_one { not Lookups.time called }
 
 // A gate reads the clock before it lets an operation through, and again once that has ended.
@@ -108,6 +109,7 @@ fn print_account(survey: Survey, deadline: Deadline?) {
 }
 
 fn run(options: Options, home_folder: Path?) -> u8 {
+  // An exit code of 0 means that the walk finished, could read everything and wrote it all.
   claim if succeeds and result == 0 {
     any Survey.run(survey, _, _) returned _ {
       survey.is_complete() and survey.inventory.unwritten.is_empty()
@@ -145,6 +147,8 @@ fn report_failure(failure: Failure) -> u8 {
 }
 
 fn main() -> u8 {
+  claim if result == 0 { not run called or run returned 0 }
+
   options = cli.read<Options>("yieldwalk") catch e { return cli.report(e) }
   home_folder = settings.path("YIELDWALK_HOME") catch e { return settings.report(e) }
   if home_folder is none { home.start_again_if_home(options.folder.path()) }

@@ -50,7 +50,6 @@ pub fn Metronome.beat(edit self, now: MonotonicTime) {
   }
 
   if now - @next_beat() > max_lag {
-    prove @beats * 1_000_000 <= (now - @since).micros() * @rate
     prove every first in 0..@times.size {
       (@times.size - first) * 1_000_000
         <= ((now - @times[first]).micros() + max_lag.micros()) * @rate

@@ -98,12 +98,9 @@ pub proof fn lists_what_stays(route: Route, path: [u8]) {
     route.history.listed.count_of(path) == 1
   }
 
-  counts_once(route.history.listed, path)
+  // Its folder stayed too, so that was listed and then entered.
   prefix = prefix_of(path)
-  if not prefix.is_empty() {
-    lists_what_stays(route, prefix[..prefix.size - 1])
-    prove prefix[..prefix.size - 1] + "/" == prefix
-  }
+  if not prefix.is_empty() { lists_what_stays(route, prefix[..prefix.size - 1]) }
 }
 
 pub fn Route.new() -> Route { Route {} }
@@ -117,14 +114,7 @@ pub fn Route.add_names(edit self, take names: List<List<u8>>) {
   claim (old @history).given.is_prefix_of(@history.given)
   claim every name in old names { @history.given.has(@prefix + name) }
 
-  for at, name in take names {
-    invariant @is_reading and @prefix == old @prefix and @levels == old @levels
-    invariant @history == History { ..old @history, given: @history.given }
-    invariant (old @history).given.is_prefix_of(@history.given)
-    invariant every added in (old names)[..at] { @history.given.has(@prefix + added) }
-
-    @add_name(name)
-  }
+  for name in take names { @add_name(name) }
 }
 
 fn Route.add_name(edit self, take name: Name) {

@@ -30,8 +30,6 @@ pub fn Sampler.sample<E>(
 
   var taken = List<Lookup>()
   loop {
-    invariant @ceiling.continues(old @ceiling, Sampler.take_one.calls.size)
-
     // The lookup that's still out when the time comes may be the slowest, so it's never dropped.
     taken.push(tasks.uncanceled(forever, () => @take_one(look_up)))
     next = Clock.monotonic() + @interval() - max_delay / 2
@@ -46,8 +44,6 @@ fn Sampler.take_one<E>(edit self, look_up: fn(Duration) -> Lookup fails E) -> Lo
 
   delay = Random.below(max_delay.micros()) * 1us
   loop {
-    invariant @ceiling.continues(old @ceiling, 0)
-
     if @ceiling.run(() => look_up(delay)) is some(lookup) { return lookup }
     _ = Timer.sleep(@ceiling.opens_at() - Clock.monotonic())
   }

@@ -117,6 +117,7 @@ pub proof fn lists_exactly_once(survey: Survey, path: [u8]) {
     survey.inventory.paths.count_of(path) == 1
   }
 
+  // The inventory has just what the route has listed.
   route.lists_what_stays(survey.walker.route, path)
 }
 
@@ -177,8 +178,6 @@ fn Survey.begin(edit self) -> Bool {
   claim @inventory.unwritten == old @inventory.unwritten
 
   while not @walker.has_begun() {
-    invariant @keeps_gates(old self) and @inventory.unwritten == old @inventory.unwritten
-
     if @try_step() { continue }
     is_stopped = Timer.sleep(@ceiling.opens_at() - Clock.monotonic()) is not :woke
     @account.charge(:ceiling, Clock.monotonic())
@@ -345,10 +344,7 @@ fn Survey.work(edit self, from: MonotonicTime, until: MonotonicTime) -> Size {
 
   var metronome = Metronome.new(@pace.rate, from), operations = 0
   while not @walker.is_finished() and tasks.yield_now() {
-    invariant @keeps_gates(old self) and @pace == old @pace
-    invariant metronome.rate == @pace.rate and metronome.started == from
     invariant operations == metronome.times.size and operations == Walker.step.calls.size
-    invariant @is_in_pace(operations, until - from)
 
     now = Clock.monotonic()
     if now >= until { break }

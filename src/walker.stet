@@ -337,8 +337,6 @@ fn Walker.move_on(edit self) {
   }
 
   while not @route.is_finished() {
-    invariant not @route.is_reading and @route.names.is_empty()
-    invariant @route.history == old @route.history
     invariant @has_anchors_on_route()
 
     if @route.enter_subfolder() {

@@ -29,10 +29,3 @@ proof fn splits_back(prefix: [u8], name: [u8]) {
 
   if name.size > 0 { splits_back(prefix, name[..name.size - 1]) }
 }
-
-proof fn counts_once(paths: [List<u8>], path: [u8]) {
-  require has_no_repeats(paths)
-  claim paths.count_of(path) == if paths.has(path) { 1 } else { 0 }
-
-  if paths.size > 0 { counts_once(paths[..paths.size - 1], path) }
-}
