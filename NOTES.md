@@ -43,6 +43,8 @@ SPEC.md is a short brief, so these were decided here.
 - An entry that's removed before it's examined isn't listed, and is counted as vanished.
 - The named folder may be a link, but not an inherited descriptor such as /dev/fd/7. The walk enters
   other disks that are mounted below it, and a reference that it picked follows it there.
+- A folder that's swapped for a link after it was listed counts as one that can't be read. But below a
+  top folder that can't be opened, as in /proc, such a link is followed if it stays inside that folder.
 - If the named reference can't be opened at the start, the walk doesn't begin. If it's lost later, the
   walker says so and picks its own. If the lookups may not read the folder, it says that too after a
   round, and times its name.

@@ -231,3 +231,15 @@ test "whichever folders can be listed but not opened, the walk finds the same" (
 
   expect found == expected
 }
+
+test "a folder that became a link is unreadable, unless the link stays in an unopened top" {
+  add_files(["a/x", "b/y"])
+  is_top_refused = each(false, true)
+  if is_top_refused { Disk.open.answer_next(:failed(:denied)) }
+  found = walk_with(_ => if FileInfo.stat.calls.size == 2 and not Fs.files.has("moved/x") {
+    io.rename("top/a", "moved")
+    file_details.make_symlink("b", "top/a")
+  })
+
+  expect found == ["a", "b", if is_top_refused { "a/y" } else { "unread a: denied" }, "b/y"]
+}
