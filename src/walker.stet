@@ -62,7 +62,11 @@ spec fn Walker.has_anchors_on_route(self) -> Bool {
   }
 }
 
-pub fn Walker.new(top: Path) -> Walker { Walker { top } }
+pub fn Walker.new(top: Path) -> Walker {
+  claim result.top == top
+
+  Walker { top }
+}
 
 pub fn Walker.is_finished(self) -> Bool { @stage is :finished }
 
