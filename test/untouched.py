@@ -1,6 +1,6 @@
 #!/usr/bin/env python3
 """A real walk leaves every file as it was, and reads none but its reference."""
-import concurrent.futures, os, subprocess
+import multiprocessing, os, subprocess
 from kernel import ACCESS, CLOSE_NOWRITE, IS_FOLDER, OPEN, Watcher, snapshot
 
 
@@ -42,5 +42,8 @@ cases = [
     ("named-outside", "top", ["--reference", "beside/named"], {"beside/named"}),
     ("named-folder", "beside", ["--reference", "top/orders"], set()),
 ]
-with concurrent.futures.ThreadPoolExecutor(len(cases)) as pool:
-    list(pool.map(lambda case: check(*case), cases))
+
+# Threads won't do. A child that one starts briefly holds any file that another's snapshot has open,
+# and that case's watcher would take the child's closing of it for the walk's.
+with multiprocessing.get_context("fork").Pool(len(cases)) as pool:
+    pool.starmap(check, cases, chunksize=1)
