@@ -1,8 +1,8 @@
 #!/usr/bin/env python3
 """Progress says "disk lookups" just when the kernel sees the lookups reach a disk."""
-import os, subprocess, sys
+import concurrent.futures, itertools, os, subprocess, sys
 
-SIZE = 1 << 20
+PART_SIZE = 1 << 16
 
 
 def blocks_read(pid):
@@ -27,15 +27,38 @@ def second_round(*arguments):
             walk.kill()
 
 
+def make_file(path, parts):
+    with open(path, "wb", 0) as file:
+        for number, part in enumerate(parts):
+            at = number * PART_SIZE
+            if part == "hole":
+                file.truncate(at + PART_SIZE)
+            elif part == "preallocated":
+                os.posix_fallocate(file.fileno(), at, PART_SIZE)
+            else:
+                os.pwrite(file.fileno(), {"byte": b"x", "zeros": bytes(PART_SIZE)}[part], at)
+
+
+def check(parts, is_named):
+    top = "-".join(["named" if is_named else "picked", *parts])
+    os.makedirs(f"{top}/orders")
+    for number in range(1000):
+        os.link("empty", f"{top}/orders/{number}")
+    make_file(f"{top}/journal", parts)
+
+    line, blocks = second_round(top, *(["--reference", f"{top}/journal"] if is_named else []))
+    is_right = ("disk lookups" in line) == (blocks > 10)
+    return None if is_right else f"{top}: {blocks} blocks were read in {line}"
+
+
 if not os.path.exists("/proc/self/io"):
     open(os.environ["SKIP_FILE"], "w").write("this kernel doesn't count a process's reads")
     sys.exit(0)
 
-os.makedirs("top/orders")
-for number in range(1000):
-    open(f"top/orders/{number}", "w").close()
-with open("top/journal", "wb") as file:
-    os.posix_fallocate(file.fileno(), 0, SIZE)
-
-line, blocks = second_round("top")
-assert ("disk lookups" in line) == (blocks > 10), (line, blocks)
+open("empty", "w").close()
+kinds = ["byte", "zeros", "hole", "preallocated"]
+layouts = [parts for count in range(3) for parts in itertools.product(kinds, repeat=count)]
+with concurrent.futures.ThreadPoolExecutor(11) as pool:
+    results = pool.map(lambda case: check(*case), itertools.product(layouts, [False, True]))
+    wrong = list(filter(None, results))
+assert not wrong, "".join(wrong)
