@@ -31,7 +31,7 @@ SPEC.md is a short brief, so these were decided here.
 6. It changes none of my files, and follows no link out of my folder.
 7. Any folder that I can read can be listed, wherever my home folder is.
 8. The part that times the lookups is confined, and can write nothing.
-9. Progress says "disk lookups" only if a file is really being read.
+9. Progress says "disk lookups" only if the disk is really being read.
 
 ## Other rules
 - Paths are relative to the folder, which isn't listed itself. A folder's entries come in byte order,

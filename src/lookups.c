@@ -4,6 +4,7 @@
 #include <fcntl.h>
 #include <stdlib.h>
 #include <string.h>
+#include <sys/resource.h>
 #include <sys/stat.h>
 #include <time.h>
 #include <unistd.h>
@@ -44,6 +45,12 @@ static int open_reference(Text place, Bytes below) {
   return at;
 }
 
+// How much this thread has had a disk read for it, or 0 if the kernel doesn't say.
+static long blocks_read(void) {
+  struct rusage usage;
+  return getrusage(RUSAGE_THREAD, &usage) == 0 ? usage.ru_inblock : 0;
+}
+
 static Reach read_uncached(int file) {
   struct stat details;
   if (fstat(file, &details) != 0) return Reach_nothing;
@@ -54,8 +61,11 @@ static Reach read_uncached(int file) {
       fcntl(file, F_SETFL, O_DIRECT | O_NOATIME) == 0 || fcntl(file, F_SETFL, O_DIRECT) == 0;
   if (!is_uncached) return Reach_name_only;
 
+  // Even an uncached read needs no disk for a hole, a preallocated block or a file in memory.
   _Alignas(block_size) char block[block_size];
-  return pread(file, block, block_size, 0) > 0 ? Reach_disk : Reach_name_only;
+  long before = blocks_read();
+  bool was_read = pread(file, block, block_size, 0) > 0;
+  return was_read && blocks_read() > before ? Reach_disk : Reach_name_only;
 }
 
 static Reach look_up_name(Text place) {

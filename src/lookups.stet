@@ -5,7 +5,7 @@ import grants
 
 pub type Nanos = Int where 1 <= it <= 1 << 53
 
-// How far a lookup got. It only reaches the disk for a regular file that can be read uncached.
+// How far a lookup got. It has only reached the disk if the kernel counted a read from one.
 pub type Reach = disk | name_only | nothing
 
 pub data Lookup { time: Nanos, reach: Reach }

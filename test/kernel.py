@@ -1,5 +1,5 @@
 """What several scripts ask of the kernel."""
-import ctypes, os, stat, struct
+import ctypes, mmap, os, resource, stat, struct, tempfile
 
 ACCESS, OPEN, CLOSE_NOWRITE, IS_FOLDER, ALL_EVENTS = 0x1, 0x20, 0x10, 0x4000_0000, 0xFFF
 
@@ -28,6 +28,19 @@ class Watcher:
                 name = os.fsdecode(rest[16 : 16 + size].rstrip(b"\0"))
                 found.append((os.path.join(self.folders[watch], name), mask))
                 rest = rest[16 + size :]
+
+
+def is_on_disk(folder):
+    """Whether an uncached read of a file there goes to a disk, and isn't answered from memory."""
+    with tempfile.NamedTemporaryFile(dir=folder, buffering=0) as file:
+        file.write(b"soup")
+        before = resource.getrusage(resource.RUSAGE_SELF).ru_inblock
+        try:
+            with open(os.open(file.name, os.O_RDONLY | os.O_DIRECT), "rb", 0) as uncached:
+                uncached.readinto(mmap.mmap(-1, 4096))
+        except OSError:
+            return False
+        return resource.getrusage(resource.RUSAGE_SELF).ru_inblock > before
 
 
 def snapshot(top):

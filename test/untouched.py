@@ -1,7 +1,7 @@
 #!/usr/bin/env python3
 """A real walk leaves every file as it was, and reads none but its reference."""
 import multiprocessing, os, subprocess
-from kernel import ACCESS, CLOSE_NOWRITE, IS_FOLDER, OPEN, Watcher, snapshot
+from kernel import ACCESS, CLOSE_NOWRITE, IS_FOLDER, OPEN, Watcher, is_on_disk, snapshot
 
 
 def check(place, home, options, reference):
@@ -31,7 +31,7 @@ def check(place, home, options, reference):
     opened = {os.path.relpath(path, place) for path, mask in events if not mask & IS_FOLDER}
     assert opened == reference, (place, opened)
     was_read = any(mask == ACCESS for _, mask in events)
-    assert ("disk lookups" in done.stderr) == was_read, done.stderr
+    assert ("disk lookups" in done.stderr) == (was_read and is_on_disk(place)), done.stderr
 
 
 cases = [
