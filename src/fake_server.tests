@@ -1,7 +1,7 @@
 // A model of a server, whose lookups get slower with the walker's load and with a dinner rush.
 import grants
 import tasks
-import ./lookups { Lookup, Lookups }
+import ./lookups { Lookup, Lookups, Reach }
 
 const calm_nanos = 1_000_000
 
@@ -16,6 +16,8 @@ pub shared type FakeServer {
   pub scatter: Int = 0,  // lookups take up to this many percent longer, by chance
   pub loses_reference_at: Duration? = none,  // from then on, the first reference is missing
   pub barred_from: Duration = forever,  // from then on, only a lookup by name finds anything
+  pub reaches: Map<Text, Reach> = Map(),  // how far a lookup of each path gets, if not to the disk
+  pub spoils: (Duration, Reach)? = none,  // from then on, the path in use only gets this far
   pub readings: List<Reading> = [],
   pub started: MonotonicTime? = none,
 }
@@ -54,16 +56,19 @@ pub FakeServer is Server {
     slowdown = @slowdown_at(at, examined)
     @readings.push(Reading { at, examined, target })
     is_lost = at >= (@loses_reference_at else forever) and target == @readings[0].target
-    if is_lost or (at >= @barred_from and not is_by_name) {
+    if @spoils is some((from, spoiled)) and at >= from {
+      @reaches[target] = spoiled
+      @spoils = none
+    }
+
+    reach: Reach = if is_by_name { :name_only } else { @reaches.get(target) else :disk }
+    if is_lost or reach is :nothing or (at >= @barred_from and not is_by_name) {
       return Lookup { time: 1000, reach: :nothing }
     }
 
     usual = if @rush_from <= at < @rush_until { calm_nanos * 5 } else { calm_nanos }
     by_chance = Random.below(@scatter + 1)
-    Lookup {
-      time: usual * (100 + slowdown) / 100 * (100 + by_chance) / 100,
-      reach: if is_by_name { :name_only } else { :disk },
-    }
+    Lookup { time: usual * (100 + slowdown) / 100 * (100 + by_chance) / 100, reach }
   }
 }
 

@@ -1,6 +1,7 @@
 // These tests walk one huge folder on a model of a server, in simulated time.
+import file_details
 import sim
-import system { FakeDisk, FakeStdout }
+import system { FakeDisk, FakeStdout, FileTime }
 import ./account { Cause }
 import ./fake_server { FakeLookups, FakeServer, Server, busiest_second, rate_between }
 
@@ -87,6 +88,22 @@ test "a lost reference gives way to the folder's name if the lookups can open no
   Server.barred_from = 3s
   survey = survey_of(0, Settings { ..usual, has_named_reference: true })
   expect survey.reference.target == :top_name and survey.reach == :name_only
+}
+
+test "whatever its other files are like, and whatever befalls its reference, it times the disk" {
+  set_time_limit(120s)
+  by_age: [Reach] = [each(Reach.all), each(Reach.all), :disk]
+  Server.spoils = each(none, some((3s, Reach.name_only)), some((3s, Reach.nothing)))
+  Server.reaches[""] = :name_only
+  for number in 0..1800 {
+    name = number.zero_pad(4)
+    Fs.write_file("top/{name}", "soup")
+    time = FileTime.from_seconds(number % 3)
+    file_details.set_times("top/{name}", time, time)
+    Server.reaches[name] = by_age[number % 3]
+  }
+
+  expect survey_of(0).reach == :disk
 }
 
 test "a hopeless deadline doesn't get it past the slowdown limit" {
