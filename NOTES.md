@@ -45,6 +45,9 @@ SPEC.md is a short brief, so these were decided here.
   other disks that are mounted below it, and a reference that it picked follows it there.
 - A folder that's swapped for a link after it was listed counts as one that can't be read. But below a
   top folder that can't be opened, as in /proc, such a link is followed if it stays inside that folder.
+- While its own reference doesn't reach the disk, it tries up to nine files after each round: the
+  oldest that the round found, and then others at random. So where few files will do, finding one can
+  take many rounds. A named reference is kept for as long as it opens, even if it's emptied.
 - If the named reference can't be opened at the start, the walk doesn't begin. If it's lost later, the
   walker says so and picks its own. If the lookups may not read the folder, it says that too after a
   round, and times its name.

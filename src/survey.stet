@@ -10,7 +10,7 @@ import ./judge { Judge, Percent, Trial }
 import ./lookups { Lookup, Lookups, Reach }
 import ./metronome { Metronome }
 import ./pace { Pace }
-import ./reference { Reference, Target }
+import ./reference { Reference, Target, Tried }
 import ./report { Progress }
 import ./route
 import ./sampler { Sampler, Timing }
@@ -228,8 +228,9 @@ fn Survey.review_reference(edit self, latest: Timing, top: grants.Readable) -> B
   // A walk that began with a named reference only finds out now whether the folder is barred.
   if is_lost and @reference.target is :top_folder | :found(_) and @is_barred(top) {
     @fall_back_to_name()
-  } else if not @reference.review(is_lost) {
-    return false
+  } else {
+    tried = @try_candidates(latest.reach, top)
+    if not @reference.review(latest.reach, tried) { return false }
   }
 
   if was_named {
@@ -240,18 +241,38 @@ fn Survey.review_reference(edit self, latest: Timing, top: grants.Readable) -> B
   true
 }
 
-// Whether this user may read `place`, but the lookups' sandbox may not.
-fn Survey.is_barred(edit self, place: grants.Readable) -> Bool {
-  @reaches(place, is_by_name: true) and not @reaches(place, is_by_name: false)
+// Looks up each file that might be a better reference, until one reaches the disk.
+fn Survey.try_candidates(edit self, latest: Reach, top: grants.Readable) -> List<Tried> {
+  var tried = List<Tried>()
+  for file in @reference.take_candidates(latest) {
+    if tasks.is_canceled() { break }
+
+    reach = @reach_of(top, file.path)
+    tried.push(Tried { file, reach })
+    if reach is :disk { break }
+  }
+
+  tried
 }
 
-fn Survey.reaches(edit self, place: grants.Readable, is_by_name: Bool) -> Bool {
+// Whether this user may read `place`, but the lookups' sandbox may not.
+fn Survey.is_barred(edit self, place: grants.Readable) -> Bool {
+  @reach_of(place, is_by_name: true) != :nothing and @reach_of(place) == :nothing
+}
+
+// Takes a single lookup.
+fn Survey.reach_of(
+  edit self,
+  place: grants.Readable,
+  below: [u8] = [],
+  is_by_name: Bool = false,
+) -> Reach {
   timing = @sampler.sample(
     Clock.monotonic(),
-    delay => answered(Lookups.time(place, [], delay, is_by_name)),
+    delay => answered(Lookups.time(place, below, delay, is_by_name)),
   )
   @account.charge(:measuring, Clock.monotonic())
-  timing.reach is not :nothing
+  timing.reach
 }
 
 fn Survey.fall_back_to_name(edit self) {

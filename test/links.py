@@ -11,7 +11,8 @@ for tree in ["top", "outside"]:
     for number in range(SLOW):
         open(f"{tree}/a/b/{number}", "w").close()
 os.symlink("../outside", "top/hop")
-for path in ["top/menu", "top/recipe", f"outside/a/b/{SLOW - 1}"]:
+open("top/recipe", "w").close()  # It's empty, so only a link could lead the lookups to it.
+for path in ["top/menu", f"outside/a/b/{SLOW - 1}"]:
     with open(path, "w") as file:
         file.write("soup")
 os.utime("top/menu", (0, 0))  # The oldest file becomes the reference.

@@ -29,7 +29,8 @@ def check(place, home, options, reference):
     assert snapshot(place) == before
 
     opened = {os.path.relpath(path, place) for path, mask in events if not mask & IS_FOLDER}
-    assert opened == reference, (place, opened)
+    keeps_trying = reference == {"top/oldest"} and not is_on_disk(place)  # No file will do there.
+    assert opened >= reference if keeps_trying else opened == reference, (place, opened)
     was_read = any(mask == ACCESS for _, mask in events)
     assert ("disk lookups" in done.stderr) == (was_read and is_on_disk(place)), done.stderr
 
