@@ -16,7 +16,7 @@ def child_of(pid):
 
 def second_round(*arguments):
     """Returns its line of progress, and how many blocks the lookups read from a disk during it."""
-    command = [os.environ["PROGRAM"], *arguments, "--progress-every", "0s"]
+    command = [os.environ["PROGRAM"], *arguments, "--ceiling", "250", "--progress-every", "0s"]
     with subprocess.Popen(command, stdout=subprocess.DEVNULL, stderr=subprocess.PIPE, text=True) as walk:
         try:
             walk.stderr.readline()
@@ -39,16 +39,20 @@ def make_file(path, parts):
                 os.pwrite(file.fileno(), {"byte": b"x", "zeros": bytes(PART_SIZE)}[part], at)
 
 
-def check(parts, is_named):
-    top = "-".join(["named" if is_named else "picked", *parts])
+def check(parts):
+    """Returns a line for each walk that's wrong."""
+    top = "-".join(["top", *parts])
     os.makedirs(f"{top}/orders")
-    for number in range(1000):
+    for number in range(500):  # A round takes 240 of them.
         os.link("empty", f"{top}/orders/{number}")
     make_file(f"{top}/journal", parts)
 
-    line, blocks = second_round(top, *(["--reference", f"{top}/journal"] if is_named else []))
-    is_right = ("disk lookups" in line) == (blocks > 10)
-    return None if is_right else f"{top}: {blocks} blocks were read in {line}"
+    wrong = ""
+    for options in [[], ["--reference", f"{top}/journal"]]:
+        line, blocks = second_round(top, *options)
+        if ("disk lookups" in line) != (blocks > 10):
+            wrong += f"{top} {options}: {blocks} blocks were read in {line}"
+    return wrong
 
 
 if not os.path.exists("/proc/self/io"):
@@ -58,7 +62,6 @@ if not os.path.exists("/proc/self/io"):
 open("empty", "w").close()
 kinds = ["byte", "zeros", "hole", "preallocated"]
 layouts = [parts for count in range(3) for parts in itertools.product(kinds, repeat=count)]
-with concurrent.futures.ThreadPoolExecutor(11) as pool:
-    results = pool.map(lambda case: check(*case), itertools.product(layouts, [False, True]))
-    wrong = list(filter(None, results))
-assert not wrong, "".join(wrong)
+with concurrent.futures.ThreadPoolExecutor(6) as pool:
+    wrong = "".join(pool.map(check, layouts))
+assert not wrong, wrong
