@@ -1,6 +1,7 @@
 #!/usr/bin/env python3
 """Progress says "disk lookups" just when the kernel sees the lookups reach a disk."""
 import concurrent.futures, itertools, os, subprocess, sys
+from kernel import child_of
 
 PART_SIZE = 1 << 16
 
@@ -8,10 +9,6 @@ PART_SIZE = 1 << 16
 def blocks_read(pid):
     counts = dict(line.split(": ") for line in open(f"/proc/{pid}/io"))
     return int(counts["read_bytes"]) // 4096
-
-
-def child_of(pid):
-    return int(open(f"/proc/{pid}/task/{pid}/children").read())
 
 
 def second_round(*arguments):

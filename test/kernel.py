@@ -30,6 +30,10 @@ class Watcher:
                 rest = rest[16 + size :]
 
 
+def child_of(pid):
+    return int(open(f"/proc/{pid}/task/{pid}/children").read())
+
+
 def is_on_disk(folder):
     """Whether an uncached read of a file there goes to a disk, and isn't answered from memory."""
     with tempfile.NamedTemporaryFile(dir=folder, buffering=0) as file:
