@@ -64,5 +64,7 @@ SPEC.md is a short brief, so these were decided here.
 - The estimate takes each unopened folder to be like its siblings, so it's rough in an uneven tree.
 - A folder's names are held in memory while it's examined, at about 75 MB for a million.
 - At SIGINT, SIGTERM or SIGHUP it writes what it has and its account, and ends by that signal.
+- If the lookups' process is killed during a lookup, the walk gives up with exit code 3. If the helper
+  that starts that process is killed, Stet itself ends the walk, with 101.
 - If it's started in the idle disk class, it stays there. If it can't lower its priority, it warns and
   goes on.

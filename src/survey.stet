@@ -267,10 +267,7 @@ fn Survey.reach_of(
   below: [u8] = [],
   is_by_name: Bool = false,
 ) -> Reach {
-  timing = @sampler.sample(
-    Clock.monotonic(),
-    delay => answered(Lookups.time(place, below, delay, is_by_name)),
-  )
+  timing = @sampler.sample(Clock.monotonic(), delay => time_lookup(place, below, delay, is_by_name))
   @account.charge(:measuring, Clock.monotonic())
   timing.reach
 }
@@ -286,15 +283,20 @@ fn look_up(
   named: grants.Readable,
   delay: Duration,
 ) -> Lookup {
-  answered(match target {
-    :named => Lookups.time(named, [], delay, is_by_name: false)
-    :top_folder => Lookups.time(top, [], delay, is_by_name: false)
-    :top_name => Lookups.time(top, [], delay, is_by_name: true)
-    :found(file) => Lookups.time(top, file.path, delay, is_by_name: false)
-  })
+  match target {
+    :named => time_lookup(named, [], delay, is_by_name: false)
+    :top_folder => time_lookup(top, [], delay, is_by_name: false)
+    :top_name => time_lookup(top, [], delay, is_by_name: true)
+    :found(file) => time_lookup(top, file.path, delay, is_by_name: false)
+  }
 }
 
-fn answered(answer: Lookups.time) -> Lookup {
+// If the lookups' process is killed, the call panics. Isolating it turns that into a failure.
+fn time_lookup(place: grants.Readable, below: [u8], delay: Duration, is_by_name: Bool) -> Lookup {
+  answer = tasks.isolated(() => Lookups.time(place, below, delay, is_by_name)) catch _ {
+    fail Failure.cannot_measure
+  }
+
   :ok(lookup) = answer else fail Failure.cannot_measure
   lookup
 }
