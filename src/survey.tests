@@ -2,6 +2,7 @@
 import file_details
 import sim
 import system { FakeDisk, FakeStdout, FileTime }
+import tasks
 import ./account { Cause }
 import ./fake_server { FakeLookups, FakeServer, Server, busiest_second, rate_between }
 
@@ -118,4 +119,25 @@ test "in someone else's rush, it only speeds up for a deadline" {
   survey = survey_of(4000, Settings { ..usual, ceiling: 550, deadline })
   expect survey.pace.rate == if deadline == 5s { 500 } else { 250 }
   expect (survey.account.spent(:other_slowdown) > 0s) == (deadline == 1h)
+}
+
+// Keeps the walk from running for `held` at a time, until it's canceled.
+fn hold_up(held: Duration, free: Duration) {
+  while tasks.sleep(free) is :woke { Timer.block_core(held) }
+}
+
+test "however it's held up, it puts no more time down to its pace than that asked for" {
+  held = each(0ms, 1ms, 15ms, 400ms, 1h)
+  free = each(7ms, 130ms, 1s)
+  (waited, _) = tasks.race(
+    () => {
+      survey = survey_of(300, Settings { ..usual, ceiling: each(250, 1000) })
+      waits: [Cause] = [:speeding_up, :ceiling, :own_slowdown, :other_slowdown]
+      waits.sum(cause => survey.account.spent(cause).ms())
+    },
+    () => hold_up(held, free),
+  )
+
+  // It starts at 5 ms an operation, and a timer may be 2 ms late.
+  expect waited <= 303 * (5 + 2)
 }
