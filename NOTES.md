@@ -60,6 +60,9 @@ SPEC.md is a short brief, so these were decided here.
 - A walk starts at no more than 200 operations a second. For a dozen rounds after causing a slowdown,
   it only creeps once it's near the pace that did so.
 - Someone else's slowdown is taken as the new normal after 400 rounds, which is about ten minutes.
+- When a wait between two operations ends more than 2 ms late, the account puts the rest down to
+  "waiting for a processor, or suspended". Time that's lost within a pause or an operation counts as
+  part of that.
 - The deadline counts from the start. Missing it doesn't change the exit code.
 - The estimate takes each unopened folder to be like its siblings, so it's rough in an uneven tree.
 - A folder's names are held in memory while it's examined, at about 75 MB for a million.

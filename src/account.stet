@@ -1,5 +1,6 @@
 // Where the walk's time went, and what each round's verdict was.
 import ./judge { Verdict }
+import ./metronome
 
 pub table Cause  | text: Str {
   working        | "reading folders"
@@ -9,6 +10,7 @@ pub table Cause  | text: Str {
   ceiling        | "waiting, at the ceiling"
   own_slowdown   | "waiting, to keep my own slowdown under the limit"
   other_slowdown | "waiting, so as not to speed up in someone else's slowdown"
+  held_up        | "waiting for a processor, or suspended"
 }
 
 pub type Account {
@@ -28,6 +30,13 @@ pub fn Account.charge(edit self, cause: Cause, now: MonotonicTime) {
 
   @micros[cause] = (@micros.get(cause) else 0) + (now - @until).micros()
   @until = now
+}
+
+// Charges a wait that was to end at `planned`. Lateness that the pace can't make up has a cause of
+// its own.
+pub fn Account.charge_wait(edit self, cause: Cause, planned: MonotonicTime, now: MonotonicTime) {
+  @charge(cause, min(now, planned + metronome.max_lag))
+  @charge(:held_up, now)
 }
 
 pub fn Account.count_round(edit self, verdict: Verdict) { @rounds.increment(verdict) }

@@ -2,7 +2,7 @@
 
 // A timer wakes a little late, and this much of that is made up. Any other lost time stays lost, so
 // a stall is never followed by a burst.
-const max_lag = 2ms
+pub const max_lag = 2ms
 
 pub type Metronome {
   pub readonly rate: Int,

@@ -179,8 +179,9 @@ fn Survey.begin(edit self) -> Bool {
 
   while not @walker.has_begun() {
     if @try_step() { continue }
-    is_stopped = Timer.sleep(@ceiling.opens_at() - Clock.monotonic()) is not :woke
-    @account.charge(:ceiling, Clock.monotonic())
+    planned = @ceiling.opens_at()
+    is_stopped = Timer.sleep(planned - Clock.monotonic()) is not :woke
+    @account.charge_wait(:ceiling, planned, Clock.monotonic())
     if is_stopped { return false }
   }
 
@@ -374,8 +375,9 @@ fn Survey.work(edit self, from: MonotonicTime, until: MonotonicTime) -> Size {
 
     due = max(metronome.next_beat(), @ceiling.opens_at())
     if now < due {
-      _ = Timer.sleep(min(due, until) - now)
-      @account.charge(@pace.restraint(), Clock.monotonic())
+      planned = min(due, until)
+      _ = Timer.sleep(planned - now)
+      @account.charge_wait(@pace.restraint(), planned, Clock.monotonic())
     } else if @try_step() {
       metronome.beat(now)
       operations += 1

@@ -30,6 +30,7 @@ test "on a calm server it rises to its ceiling" {
   expect survey.pace.rate == 250
   expect 170 <= rate_between(Server.readings, 2s, 8400ms) <= 200  // A quarter of it is pauses.
   expect survey.account.spent(:ceiling) > 6s and survey.account.spent(:own_slowdown) == 0s
+  expect survey.account.spent(:held_up) == 0s
 }
 
 test "in the middle of a folder, it slows to a rate that the server can bear" {

@@ -20,3 +20,4 @@ account = walk.stderr.read()
 assert walk.returncode == 0, account
 minutes, seconds = re.search(r"(?:(\d+)m)?([\d.]+)s  waiting, at the ceiling", account).groups()
 assert minutes is None and float(seconds) <= 1.5 * ENTRIES / RATE, account
+assert "waiting for a processor, or suspended" in account, account
