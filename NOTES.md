@@ -20,6 +20,17 @@ SPEC.md is a short brief, so these were decided here.
 - **What if they may not read the named reference either,** as with a file in /dev/shm, or the folder
   itself? If they may read the folder, the walk doesn't begin. If they may not, it goes on with name
   lookups and says so, provided that the name can be looked up and I may read it.
+- **Should a round that's over the limit by chance cost speed?** It does, to be safe. With every
+  processor busy the lookups are noisy, and a walk may settle at 20 to 200 operations a second, and
+  call that keeping its own slowdown under the limit. Judging several rounds together would be quicker,
+  but slower to back off.
+- **Should it walk on when no disk can be timed?** It does, up to its ceiling, and says so. It could
+  instead stop, or keep to its starting pace.
+- **What if the named reference is saved by replacing it,** as editors do? Unless it's in the folder
+  that's walked, the sandbox can't read the new file, so it counts as lost. The file that the walk then
+  picks may be on another disk. Following it would mean letting the lookups read its whole folder.
+- **Should YIELDWALK_HOME be refused if it's set by hand?** It isn't. If it names another folder, the
+  lookups may read that one, and they time it in place of the one that's walked.
 
 ## Rules that always hold
 1. The walker never does more operations in any one second than my ceiling, even after a pause.
@@ -48,6 +59,8 @@ SPEC.md is a short brief, so these were decided here.
 - While its own reference doesn't reach the disk, it tries up to nine files after each round: the
   oldest that the round found, and then others at random. So where few files will do, finding one can
   take many rounds. A named reference is kept for as long as it opens, even if it's emptied.
+- On a kind of disk whose reads the kernel doesn't count, a file is still read and timed, but progress
+  says "name lookups".
 - If the named reference can't be opened at the start, the walk doesn't begin. If it's lost later, the
   walker says so and picks its own. If the lookups may not read the folder, it says that too after a
   round, and times its name.
@@ -66,7 +79,8 @@ SPEC.md is a short brief, so these were decided here.
 - The deadline counts from the start. Missing it doesn't change the exit code.
 - The estimate takes each unopened folder to be like its siblings, so it's rough in an uneven tree.
 - A folder's names are held in memory while it's examined, at about 75 MB for a million.
-- At SIGINT, SIGTERM or SIGHUP it writes what it has and its account, and ends by that signal.
+- At SIGINT, SIGTERM or SIGHUP it writes what it has and its account, and ends by that signal. If
+  nobody is reading its output, Stet ends it after 5 s, with no account and perhaps half a line.
 - If the lookups' process is killed during a lookup, the walk gives up with exit code 3. If the helper
   that starts that process is killed, Stet itself ends the walk, with 101.
 - If it's started in the idle disk class, it stays there. If it can't lower its priority, it warns and
