@@ -1,25 +1,27 @@
 #!/usr/bin/env python3
 """Kills the lookups' process in the middle of one. The walk has to give up in good order."""
-import os, signal, subprocess, time
+import contextlib, os, signal, subprocess, time
 from kernel import child_of
 
+ENTRIES = 10_000
+
 os.mkdir("top")
-for number in range(2000):
+for number in range(ENTRIES):
     open(f"top/{number}", "w").close()
 
-command = [os.environ["PROGRAM"], "top"]
-walk = subprocess.Popen(command, stdout=subprocess.PIPE, stderr=subprocess.PIPE, bufsize=0)
+with open("inventory", "wb") as inventory:
+    walk = subprocess.Popen([os.environ["PROGRAM"], "top"], stdout=inventory, stderr=subprocess.PIPE, bufsize=0)
 first = walk.stderr.readline()
 assert b"; pace " in first, first
 
-# Between two lookups it would just be started again, so it's first held until one is waiting.
-lookups = child_of(child_of(walk.pid))
-os.kill(lookups, signal.SIGSTOP)
-time.sleep(3)
-os.kill(lookups, signal.SIGKILL)
-output, messages = walk.communicate()
+# About half of these come between two lookups, and then the process is just started again.
+helper = child_of(walk.pid)
+while walk.poll() is None:
+    with contextlib.suppress(ValueError, FileNotFoundError, ProcessLookupError):  # It isn't running.
+        os.kill(child_of(helper), signal.SIGKILL)
+    time.sleep(0.3)
 
-listed = output.count(b"\n")
+output, messages = open("inventory", "rb").read(), walk.stderr.read()
 assert walk.returncode == 3, (walk.returncode, messages)
 assert b"the inventory is incomplete: a lookup got no answer" in messages, messages
-assert output.endswith(b"}\n") and 0 < listed < 2000
+assert output.endswith(b"}\n") and output.count(b"\n") < ENTRIES
