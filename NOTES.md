@@ -1,34 +1,10 @@
 # Notes
 
 ## Open questions
-SPEC.md is a short brief, so these were decided here.
-
-- **What is an operation?** Opening a folder, reading one batch of its names, examining one entry, or
-  one reference lookup. One may take a few system calls. Lookups count against the ceiling too.
-  Closing a file, printing, and asking at the start whether the folder is my home folder don't. In
-  /proc, all of a folder's names come as one batch.
-- **May a lookup read a file?** It reads one block and throws it away, since looking up a name is
-  answered from memory and wouldn't feel a busy disk. To keep it from reading any file, name a folder
-  as the reference.
-- **What is the slowdown limit measured on?** The walker's own share: how much longer the average
-  lookup takes while it works than while it pauses. Slowness that's there in the pauses too is
-  someone else's, and doesn't count.
-- **What happens when the deadline can't be met?** The walker says so, and finishes late. It doesn't
-  stop, since a late inventory seemed more useful than part of one.
-- **Can it pick its own file where the lookups may not read the folder?** No. What their sandbox may
-  read is fixed before the walk begins, so they time the folder's name. README.md says where.
-- **What if they may not read the named reference either,** as with a file in /dev/shm, or the folder
-  itself? If they may read the folder, the walk doesn't begin. If they may not, it goes on with name
-  lookups and says so, provided that the name can be looked up and I may read it.
 - **Should a round that's over the limit by chance cost speed?** It does, to be safe. With every
   processor busy the lookups are noisy, and a walk may settle at 20 to 200 operations a second, and
   call that keeping its own slowdown under the limit. Judging several rounds together would be quicker,
   but slower to back off.
-- **Should it walk on when no disk can be timed?** It does, up to its ceiling, and says so. It could
-  instead stop, or keep to its starting pace.
-- **What if the named reference is saved by replacing it,** as editors do? Unless it's in the folder
-  that's walked, the sandbox can't read the new file, so it counts as lost. The file that the walk then
-  picks may be on another disk. Following it would mean letting the lookups read its whole folder.
 - **Should YIELDWALK_HOME be refused if it's set by hand?** It isn't. If it names another folder, the
   lookups may read that one, and they time it in place of the one that's walked.
 
@@ -45,6 +21,22 @@ SPEC.md is a short brief, so these were decided here.
 9. Progress says "disk lookups" only if the disk is really being read.
 
 ## Other rules
+- An operation is opening a folder, reading one batch of its names, examining one entry, or one
+  reference lookup. One may take a few system calls. Closing a file, printing, and asking at the start
+  whether the folder is my home folder don't count. In /proc, all of a folder's names come as one batch.
+- A lookup reads one block of a file and throws it away, since looking up a name is answered from memory
+  and wouldn't feel a busy disk. To keep it from reading any file, name a folder as the reference.
+- The slowdown limit is on the walker's own share: how much longer the average lookup takes while it
+  works than while it pauses. Slowness that's there in the pauses too is someone else's.
+- When the deadline can't be met, the walker says so, and finishes late.
+- When no disk can be timed, it says so, and walks on up to its ceiling.
+- Where the lookups may not read the folder, it can't pick its own file, and they time the folder's
+  name. README.md says where.
+- If they may not read the named reference, as with a file in /dev/shm, but may read the folder, the
+  walk doesn't begin. If they may read neither, it goes on with name lookups and says so, provided that
+  the name can be looked up and I may read it.
+- A named reference that's saved by replacing it, as editors do, counts as lost, unless it's in the
+  folder that's walked. The file that the walk then picks may be on another disk.
 - Paths are relative to the folder, which isn't listed itself. A folder's entries come in byte order,
   and then those of each subfolder.
 - A byte of a name that isn't UTF-8 is written as the character U+10FE00 plus that byte, so two names
