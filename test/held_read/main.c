@@ -1,0 +1,31 @@
+// Makes one real lookup whose read is held up, as by a busy disk. Nothing else in it is delayed.
+// Takes the place, the path below it and the milliseconds to hold, and prints the number of reads
+// and the lookup's time in nanoseconds.
+#define _GNU_SOURCE
+#include <fcntl.h>
+#include <stdio.h>
+#include <unistd.h>
+
+static int held_millis, reads;
+
+static ssize_t held_pread(int file, void *block, size_t size, off_t at) {
+  reads += 1;
+  usleep(held_millis * 1000);
+  return pread(file, block, size, at);
+}
+
+#define pread held_pread
+
+// Not every kind of disk has uncached reads, and without them a lookup wouldn't read at all.
+#undef O_DIRECT
+#define O_DIRECT 0
+
+#include "../../src/lookups.c"
+
+int main(int count, char **arguments) {
+  Text place = {arguments[1], strlen(arguments[1])};
+  Bytes below = {(const uint8_t *)arguments[2], strlen(arguments[2])};
+  held_millis = atoi(arguments[3]);
+  Lookup lookup = lookups_time(place, below, 0, false);
+  printf("%d %lld\n", reads, (long long)lookup.time);
+}
