@@ -102,6 +102,16 @@ test "it can't start without its reference" {
   })
 }
 
+test "it can't start with YIELDWALK_HOME set to another folder" {
+  other = each("other", "gone")
+  with_tool(() => {
+    main_host().edit_disk(disk => disk.write_file("other/menu", "soup"))
+    result = run_command("YIELDWALK_HOME={other} top")
+    expect result.exit_code == 2 and result.stdout == ""
+    expect result.stderr.contains("YIELDWALK_HOME")
+  })
+}
+
 fn add_files(count: Int) {
   main_host()
     .edit_disk(disk => for number in 0..count { disk.write_file("top/orders/{number}", "") })
