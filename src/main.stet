@@ -81,6 +81,15 @@ claim before Walker.new(top) {
   any cli.read<Options>(_, _, _, _, _) returned options { top == options.folder.path() }
 }
 
+// So is any home folder that the lookups are given in its place, whoever set the variable.
+claim before run(options, home_folder) {
+  if home_folder is some(granted) {
+    any io.real_path(path) returned real_path {
+      path == options.folder.path() and granted.display() == real_path
+    }
+  }
+}
+
 // The lookups of a new start would inherit a lowered priority.
 claim before home.start_again_if_home(_) { not priority.lower called }
 
