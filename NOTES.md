@@ -5,8 +5,9 @@
   processor busy the lookups are noisy, and a walk may settle at 20 to 200 operations a second, and
   call that keeping its own slowdown under the limit. Judging several rounds together would be quicker,
   but slower to back off.
-- **Should YIELDWALK_HOME be refused if it's set by hand?** It isn't. If it names another folder, the
-  lookups may read that one, and they time it in place of the one that's walked.
+- **Is Stet's own refusal good enough for a YIELDWALK_HOME that the sandbox may never be given,** which
+  is `/`, a folder above my home folder, or one in /dev, /proc or /sys? It comes before the program
+  begins, with exit code 2 and no inventory. But its message names the value, and not the variable.
 
 ## Rules that always hold
 1. The walker never does more operations in any one second than my ceiling, even after a pause.
@@ -56,9 +57,11 @@
 - If the named reference can't be opened at the start, the walk doesn't begin. If it's lost later, the
   walker says so and picks its own. If the lookups may not read the folder, it says that too after a
   round, and times its name.
-- To walk the home folder itself it starts again, in the same process, with YIELDWALK_HOME set. Don't
-  set that by hand. `ps` then gives its short name as `exe` and shows one ended child, and the `STET_`
-  variables no longer apply.
+- To walk the home folder itself it starts again, in the same process, with YIELDWALK_HOME set. `ps`
+  then gives its short name as `exe` and shows one ended child, and the `STET_` variables no longer apply.
+- If YIELDWALK_HOME is set, isn't empty and isn't the real path of my folder, it refuses to start, with
+  exit code 2 and a message that names the variable. Another way to spell that folder, such as a
+  relative path or a link, is refused too, but a `/./` in the path is ignored.
 - Reading a folder, or a reference that belongs to someone else, may update its time of access.
 - A fifth of the ceiling, from 1 to 50 a second, is kept for lookups, so the lowest ceiling is 2.
   Below a ceiling of 250, work and pauses last longer, to get as many lookups.

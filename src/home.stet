@@ -76,3 +76,11 @@ pub fn start_again_if_home(folder: Path) {
     passes_inherited_fds: true,
   })
 }
+
+// Whether the variable has the value that a new start would give it. It may have been set by hand.
+pub fn is_real_path_of(granted: Path, folder: Path) -> Bool {
+  claim never uses files except [io.real_path]
+
+  real_path = io.real_path(folder) catch _ { return false }
+  granted.display() == real_path
+}

@@ -22,6 +22,7 @@ claim never uses files except [
   Lookups.time,
   priority.lower_disk_priority,
   home.start_again_if_home,
+  home.is_real_path_of,
 ]
 
 // Each of their operations is let through by a ceiling, on its own.
@@ -160,7 +161,12 @@ fn main() -> u8 {
 
   options = cli.read<Options>("yieldwalk") catch e { return cli.report(e) }
   home_folder = settings.path("YIELDWALK_HOME") catch e { return settings.report(e) }
-  if home_folder is none { home.start_again_if_home(options.folder.path()) }
+  match home_folder {
+    none => home.start_again_if_home(options.folder.path())
+    some(granted) => if not home.is_real_path_of(granted, options.folder.path()) {
+      return io.report(2, "yieldwalk: YIELDWALK_HOME isn't the real path of this folder. Unset it")
+    }
+  }
 
   (exit_code, received) = sockets.until_signal(
     [:int, :term, :hup],
