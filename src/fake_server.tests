@@ -1,6 +1,8 @@
 // A model of a server, whose lookups get slower with the walker's load and with a dinner rush.
 import grants
+import system { At, FileTime }
 import tasks
+import unix { Metadata }
 import ./lookups { Lookup, Lookups, Reach }
 
 const calm_nanos = 1_000_000
@@ -8,12 +10,16 @@ const calm_nanos = 1_000_000
 // What the server saw at one lookup. `examined` counts the walker's entries so far.
 pub data Reading { at: Duration, examined: Int, target: Text }
 
+// Uneven slowness, which pays no heed to whether the walker is working.
+pub type Noise = quiet | busy_processors
+
 pub shared type FakeServer {
   pub doubling_rate: Int? = none,  // at this rate, the walker makes lookups take twice as long
   pub feels_walker_from: Duration = 0s,
   pub rush_from: Duration = forever,  // in a rush, lookups take five times as long
   pub rush_until: Duration = forever,
   pub scatter: Int = 0,  // lookups take up to this many percent longer, by chance
+  pub noise: Noise = :quiet,
   pub loses_reference_at: Duration? = none,  // from then on, the first reference is missing
   pub barred_from: Duration = forever,  // from then on, only a lookup by name finds anything
   pub reaches: Map<Text, Reach> = Map(),  // how far a lookup of each path gets, if not to the disk
@@ -67,9 +73,23 @@ pub FakeServer is Server {
     }
 
     usual = if @rush_from <= at < @rush_until { calm_nanos * 5 } else { calm_nanos }
-    by_chance = Random.below(@scatter + 1)
+    by_chance = Random.below(@scatter + 1) + @noise_at(at)
     Lookup { time: usual * (100 + slowdown) / 100 * (100 + by_chance) / 100, reach }
   }
+}
+
+// In percent of a usual lookup.
+fn FakeServer.noise_at(self, at: Duration) -> Int {
+  match @noise {
+    :quiet => 0
+    :busy_processors => wait_for_processor(at)
+  }
+}
+
+// As on a real server, a few lookups take up to 40 times as long, and in some spells more do.
+fn wait_for_processor(at: Duration) -> Int {
+  odds = if at.seconds() / 15 % 2 == 0 { 50 } else { 200 }
+  if Random.below(odds) == 0 { Random.below(4000) } else { 0 }
 }
 
 // In percent. It follows the walker's rate over the last 50 ms or so.
@@ -98,4 +118,43 @@ pub fn busiest_second(readings: [Reading]) -> Int {
   }
 
   most
+}
+
+// Takes any name for that of an empty file. A fake disk with a huge folder would be too slow.
+pub data AnyName {}
+
+pub AnyName is FileInfo {
+  forward stat_of,
+    id_of,
+    open_parent,
+    read_folder,
+    read_names,
+    read_link_in,
+    disk_space,
+    get_attribute,
+    read_attributes,
+    check_access,
+    has_writer_in,
+    real_path_of,
+    take_cause,
+    forget_causes,
+    are_new_files_private
+
+  fn stat(self, _at: At, _follow: Bool) -> FileInfo.stat {
+    time = FileTime.from_seconds(0)
+    :ok(Metadata {
+      kind: :file,
+      size: 0,
+      mode: 0,
+      user: 0,
+      group: 0,
+      links: 1,
+      device: 0,
+      inode: 0,
+      blocks: 0,
+      modified: time,
+      changed: time,
+      accessed: time,
+    })
+  }
 }

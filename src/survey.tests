@@ -3,8 +3,9 @@ import file_details
 import sim
 import system { FakeDisk, FakeStdout, FileTime }
 import tasks
+import unix { Entry }
 import ./account { Cause }
-import ./fake_server { FakeLookups, FakeServer, Server, busiest_second, rate_between }
+import ./fake_server { AnyName, FakeLookups, FakeServer, Server, busiest_second, rate_between }
 
 with Fs, Disk, FileInfo, FileControl = FakeDisk.new(),
   Server = FakeServer {},
@@ -141,4 +142,52 @@ test "however it's held up, it puts no more time down to its pace than that aske
 
   // It starts at 5 ms an operation, and a timer may be 2 ms late.
   expect waited <= 303 * (5 + 2)
+}
+
+// Walks a folder that's too large to finish, and is held up so that it reaches 85% of its pace.
+fn ten_busy_minutes(settings: Settings) -> Survey {
+  sim.set_max_delay(0ms)
+  io.make_folders("top")
+  names = List.filled_by(settings.ceiling * 450, number => Entry {
+    name: copy "{number}".bytes,
+    kind: :file,
+  })
+
+  FileInfo.read_names.answer_next(:ok(names))
+  started = Clock.monotonic()
+  var survey = Survey.new(settings)
+  with FileInfo = AnyName {} {
+    _ = tasks.race(
+      () => survey.run(grants.readable("top"), grants.readable("named")) catch _ {
+        panic("it gave up")
+      },
+      () => tasks.limit_waits(10m, () => hold_up(45ms, 225ms)),
+    )
+  }
+
+  taken = Clock.monotonic() - started
+  expect taken >= 10m
+  expect Cause.all.sum(cause => survey.account.spent(cause).micros()) == taken.micros()
+  survey
+}
+
+const defaults = Settings { ..usual, ceiling: 1000 }
+
+test "beside busy processors it lists at least half as much as with no limit" {
+  set_time_limit(120s)
+  Server.noise = :busy_processors
+  limited = ten_busy_minutes(defaults)
+  unlimited = ten_busy_minutes(Settings { ..defaults, max_slowdown: 1_000_000 })
+  expect 70 <= limited.account.rounds_with(:suspected) <= 115  // There are some 370 in all.
+  expect limited.inventory.listed * 2 >= unlimited.inventory.listed
+}
+
+test "beside busy processors it still keeps a real slowdown to the limit, whatever the deadline" {
+  set_time_limit(120s)
+  Server.noise = :busy_processors
+  Server.doubling_rate = 1000  // That's 60% at 600 operations a second, and 20% at 200.
+  survey = ten_busy_minutes(Settings { ..defaults, deadline: 1s })
+  while_working = rate_between(Server.readings, 1m, 595s) * 4 / 3  // It pauses for a quarter.
+  expect while_working <= 200
+  expect survey.account.spent(:own_slowdown) > 0s
 }
