@@ -11,7 +11,14 @@ const calm_nanos = 1_000_000
 pub data Reading { at: Duration, examined: Int, target: Text }
 
 // Uneven slowness, which pays no heed to whether the walker is working.
-pub type Noise = quiet | busy_processors
+pub type Noise =
+  | quiet
+  | busy_processors
+  | fast_disk     // the same waits for a processor, beside lookups that are ten times as quick
+  | stalls        // a few times a minute, one lookup takes a thousand times as long
+  | rare_stalls   // the same, every two minutes or so
+  | short_bursts  // for about a second in six, all lookups take five times as long
+  | long_bursts   // for a third of the time, they take twice as long
 
 pub shared type FakeServer {
   pub doubling_rate: Int? = none,  // at this rate, the walker makes lookups take twice as long
@@ -20,6 +27,7 @@ pub shared type FakeServer {
   pub rush_until: Duration = forever,
   pub scatter: Int = 0,  // lookups take up to this many percent longer, by chance
   pub noise: Noise = :quiet,
+  pub is_in_burst: Bool = false,
   pub loses_reference_at: Duration? = none,  // from then on, the first reference is missing
   pub barred_from: Duration = forever,  // from then on, only a lookup by name finds anything
   pub reaches: Map<Text, Reach> = Map(),  // how far a lookup of each path gets, if not to the disk
@@ -79,11 +87,22 @@ pub FakeServer is Server {
 }
 
 // In percent of a usual lookup.
-fn FakeServer.noise_at(self, at: Duration) -> Int {
+fn FakeServer.noise_at(edit self, at: Duration) -> Int {
   match @noise {
     :quiet => 0
     :busy_processors => wait_for_processor(at)
+    :fast_disk => wait_for_processor(at) * 10
+    :stalls => if Random.below(500) == 0 { 100_000 } else { 0 }
+    :rare_stalls => wait_for_processor(at) + if Random.below(6000) == 0 { 100_000 } else { 0 }
+    :short_bursts => @burst(400, length: 50, gap: 250)
+    :long_bursts => @burst(100, length: 100, gap: 200)
   }
+}
+
+// The length and the gap are averages, and are counted in lookups.
+fn FakeServer.burst(edit self, percent: Int, length: Int, gap: Int) -> Int {
+  if Random.below(if @is_in_burst { length } else { gap }) == 0 { @is_in_burst = not @is_in_burst }
+  if @is_in_burst { percent } else { 0 }
 }
 
 // As on a real server, a few lookups take up to 40 times as long, and in some spells more do.

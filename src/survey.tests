@@ -5,7 +5,9 @@ import system { FakeDisk, FakeStdout, FileTime }
 import tasks
 import unix { Entry }
 import ./account { Cause }
-import ./fake_server { AnyName, FakeLookups, FakeServer, Server, busiest_second, rate_between }
+import ./fake_server {
+  AnyName, FakeLookups, FakeServer, Noise, Server, busiest_second, rate_between,
+}
 
 with Fs, Disk, FileInfo, FileControl = FakeDisk.new(),
   Server = FakeServer {},
@@ -190,4 +192,14 @@ test "beside busy processors it still keeps a real slowdown to the limit, whatev
   while_working = rate_between(Server.readings, 1m, 595s) * 4 / 3  // It pauses for a quarter.
   expect while_working <= 200
   expect survey.account.spent(:own_slowdown) > 0s
+}
+
+test "however uneven a slowness that isn't its own, it keeps half its speed, and little blame" {
+  set_time_limit(120s)
+  Server.noise = each(Noise.all)
+  survey = ten_busy_minutes(Settings { ..usual, ceiling: 250 })
+
+  // At its ceiling it would reach 170 a second, for three quarters of the time.
+  expect survey.inventory.listed * 2 >= 170 * 450
+  expect survey.account.spent(:own_slowdown) < 2m
 }
