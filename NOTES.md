@@ -1,10 +1,10 @@
 # Notes
 
 ## Open questions
-- **Should a round that's over the limit by chance cost speed?** It does, to be safe. With every
-  processor busy the lookups are noisy, and a walk may settle at 20 to 200 operations a second, and
-  call that keeping its own slowdown under the limit. Judging several rounds together would be quicker,
-  but slower to back off.
+- **What if the recent rounds' total is over the limit, but only through a stall or two, or by no more
+  than their scatter?** That counts as chance, so the speed comes back. Holding the total alone to the
+  limit would be stricter, but on a model, one stall every two minutes then cost half the speed.
+  README.md says what this can miss.
 - **Is Stet's own refusal good enough for a YIELDWALK_HOME that the sandbox may never be given,** which
   is `/`, a folder above my home folder, or one in /dev, /proc or /sys? It comes before the program
   begins, with exit code 2 and no inventory. But its message names the value, and not the variable.
@@ -14,7 +14,8 @@
 2. When it has slowed my server by more than my limit, it slows down, whatever the deadline.
 3. Every entry that stays in place is listed exactly once, whatever the pacing. If something can't be
    read, I'm told, and the inventory isn't called complete.
-4. It doesn't take the blame for a slowdown that's just as bad while it pauses.
+4. It doesn't take the blame for a slowdown that's just as bad while it pauses, and such slowness
+   doesn't grind its pace down, however uneven it is.
 5. The account of its delays adds up to the time that the walk took.
 6. It changes none of my files, and follows no link out of my folder.
 7. Any folder that I can read can be listed, wherever my home folder is.
@@ -67,6 +68,11 @@
   Below a ceiling of 250, work and pauses last longer, to get as many lookups.
 - A walk starts at no more than 200 operations a second. For a dozen rounds after causing a slowdown,
   it only creeps once it's near the pace that did so.
+- The recent rounds start afresh when the lookups move to another reference.
+- "Waiting, to keep my own slowdown under the limit" follows a round that was over it beyond chance, or
+  recent rounds that are over it together. It goes on while the pace climbs back, unless a round gives
+  another reason to wait. Any other waiting after a round that's over or near the limit is "waiting, in
+  case a slowdown was mine".
 - Someone else's slowdown is taken as the new normal after 400 rounds, which is about ten minutes.
 - When a wait between two operations ends more than 2 ms late, the account puts the rest down to
   "waiting for a processor, or suspended". Time that's lost within a pause or an operation counts as

@@ -9,6 +9,7 @@ pub table Cause  | text: Str {
   speeding_up    | "waiting, while working up to speed"
   ceiling        | "waiting, at the ceiling"
   own_slowdown   | "waiting, to keep my own slowdown under the limit"
+  precaution     | "waiting, in case a slowdown was mine"
   other_slowdown | "waiting, so as not to speed up in someone else's slowdown"
   held_up        | "waiting for a processor, or suspended"
 }

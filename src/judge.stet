@@ -16,6 +16,12 @@ pub table Verdict | is_over_limit: Bool | text: Str {
   causing         | true                | "causing a slowdown over the limit"
 }
 
+// Whether the recent rounds show a slowdown to be the walk's own. If they don't, it may be chance.
+pub type Blame = own | chance
+
+// These take about a minute. Far fewer would often be over the limit together by chance.
+const recent_rounds = 40
+
 // Lookups that take this many times as long as in the calmest recent round show a slowdown.
 const disturbed_factor = 2
 
@@ -59,8 +65,33 @@ pub fn verdict_on(trial: Trial, limit: Percent, calmest: Nanos) -> Verdict {
   if paused > calmest * disturbed_factor { :seeing } else { :clear }
 }
 
-// Remembers how quick the server is when it's calm.
-pub type Judge { pub readonly limit: Percent, pauses: Deque<Nanos> = Deque() }
+// The limit on several rounds together. It's on their total times, since an average of their
+// percentages would be above zero wherever the pauses are uneven.
+fn exceed_together(trials: [Trial], limit: Percent) -> Bool {
+  working = trials.sum(trial => i128(trial.working.mean))
+  both_pauses = trials.sum(trial => i128(trial.before.mean + trial.after.mean))
+  working * 2 * 100 > both_pauses * (100 + i128(limit))
+}
+
+// Whether the time that the work added is over twice what chance would make of these rounds. That
+// takes at least five, so no stall is enough on its own, however long.
+fn convince_together(trials: [Trial]) -> Bool {
+  added = trials.map(trial => F64(2 * trial.working.mean - trial.before.mean - trial.after.mean))
+  added.sum() > 2.0 * added.sum(time => time * time).sqrt()
+}
+
+// Whether a round stands out from a server's own bursts, which would have slowed some pause as
+// much.
+fn Trial.is_slower_than_pauses_of(self, trials: [Trial]) -> Bool {
+  trials.all(trial => @working.mean > max(trial.before.mean, trial.after.mean))
+}
+
+// Remembers how quick the server is when it's calm, and the recent rounds.
+pub type Judge {
+  pub readonly limit: Percent,
+  pauses: Deque<Nanos> = Deque(),
+  recent: List<Trial> = [],  // the latest is last
+}
 
 pub fn Judge.new(limit: Percent) -> Judge { Judge { limit } }
 
@@ -68,7 +99,10 @@ pub fn Judge.decide(edit self, trial: Trial) -> Verdict {
   claim result.is_over_limit == exceeds(trial, @limit)
   claim if trial.working.mean <= max(trial.before.mean, trial.after.mean) { result != :causing }
   claim @limit == old @limit
+  claim @recent.last() == trial
 
+  if @recent.size == recent_rounds { @recent.remove(0) }
+  @recent.push(trial)
   if @pauses.size == remembered_rounds { @pauses.pop_front() }
 
   // A round counts by its slower pause, so that one lucky pause doesn't make all others look slow.
@@ -78,5 +112,21 @@ pub fn Judge.decide(edit self, trial: Trial) -> Verdict {
   verdict_on(trial, @limit, calmest)
 }
 
+pub spec fn Judge.is_within_together(self) -> Bool { not exceed_together(@recent, @limit) }
+
+// Called once the latest round has its verdict.
+pub fn Judge.blame(self, verdict: Verdict) -> Blame {
+  claim if verdict != :causing and @is_within_together() { result is :chance }
+
+  is_shown_alone = verdict is :causing
+    and @recent.last() is some(latest)
+    and latest.is_slower_than_pauses_of(@recent)
+  is_shown_together = exceed_together(@recent, @limit) and convince_together(@recent)
+  if is_shown_alone or is_shown_together { :own } else { :chance }
+}
+
 // Times that were taken on another reference say nothing about this one.
-pub fn Judge.forget(edit self) { @pauses.clear() }
+pub fn Judge.forget(edit self) {
+  @pauses.clear()
+  @recent.clear()
+}

@@ -50,3 +50,56 @@ test "one lucky pause doesn't set the standard" {
   _ = judge.decide(trial_of(110, 180, 250))
   expect judge.decide(trial_of(250, 250, 250)) == :clear
 }
+
+// Returns the blame after each round.
+fn blames_for(trials: [Trial]) -> List<Blame> {
+  var judge = Judge.new(20)
+  trials.map(trial => {
+    verdict = judge.decide(trial)
+    judge.blame(verdict)
+  })
+}
+
+fn unconvincing(count: Size, working: Nanos) -> List<Trial> {
+  List.filled(count, trial_of(1000, working, 1000, doubt: working))
+}
+
+test "five rounds can show together what none shows alone, if they're over the limit" {
+  expect blames_for(unconvincing(5, 1201)) == [:chance, :chance, :chance, :chance, :own]
+  expect not blames_for(unconvincing(100, 1200)).has(:own)
+}
+
+test "rounds within the limit don't excuse the others, if all together are over it" {
+  trials = List.filled(20, unconvincing(1, 1500) + unconvincing(1, 1000)).join([])
+  expect blames_for(trials).last() == :own
+}
+
+test "a few stalls aren't the walk's own, however long" {
+  expect not blames_for(unconvincing(30, 1000) + unconvincing(4, 1 << 53)).has(:own)
+}
+
+test "a long calm doesn't hide harm for long, and old harm is forgotten" {
+  expect blames_for(unconvincing(400, 1000) + unconvincing(14, 1600)).last() == :own
+  expect blames_for(unconvincing(400, 1600) + unconvincing(27, 1000)).last() == :chance
+}
+
+test "a convincing round may be a neighbor's burst, if a recent pause was as slow" {
+  (pause, calm_rounds, blame) =
+    each((3000, 0, Blame.chance), (2999, 0, :own), (3000, recent_rounds - 1, :own))
+  trials =
+    [trial_of(pause, 1000, 1000)] + unconvincing(calm_rounds, 1000) + [trial_of(1000, 3000, 1000)]
+  expect blames_for(trials).last() == blame
+}
+
+test "rounds on another reference don't count" {
+  var judge = Judge.new(20)
+  for trial in unconvincing(10, 2000) { _ = judge.decide(trial) }
+  judge.forget()
+  verdict = judge.decide(trial_of(1000, 1000, 1000))
+  expect judge.blame(verdict) == :chance
+}
+
+test "the most extreme times and limits are judged together" {
+  trials = unconvincing(recent_rounds, 1 << 53)
+  expect exceed_together(trials, 1) and not exceed_together(trials, Int.max_value())
+}

@@ -182,6 +182,17 @@ test "--max-slowdown is the slowdown that it gives way at, and is 20 unless it's
   })
 }
 
+test "waiting near the limit is a precaution, and waiting for going over it isn't" {
+  (slowdown, is_own) = each((18, false), (24, true))
+  with_tool(() => {
+    add_files(300)
+    Server.doubling_rate = 200 * 100 / slowdown
+    account = run_command("top").stderr
+    expect account.contains("s  waiting, to keep my own slowdown under the limit\n") == is_own
+    expect account.contains("s  waiting, in case a slowdown was mine\n") != is_own
+  })
+}
+
 test "a limit that makes no sense is refused" {
   option = each("--ceiling 1", "--max-slowdown 0", "--deadline 0s")
   with_tool(() => expect run_command("top {option}").exit_code == 2)

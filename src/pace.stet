@@ -1,7 +1,7 @@
 // How fast the walker goes, in operations per second, and how that follows each verdict.
 import ./account { Cause }
 import ./ceiling { PerSecond }
-import ./judge { Verdict }
+import ./judge { Blame, Verdict }
 
 const starting_rate = 200
 
@@ -17,21 +17,22 @@ const wary_rounds = 12
 pub type Pace {
   pub readonly highest: PerSecond,
   pub readonly rate: Int,
+  pub readonly earned_rate: Int,  // the rate before the cuts that may be down to chance
   held_by: Cause = :speeding_up,
   calm_rate: PerSecond,    // the highest rate that it has risen to on a calm server
   harmful_rate: Size = 0,  // the last rate that surely went over the limit
   wary_rounds_left: Size = 0,
 }
-  claim 0 <= @rate <= @highest
+  claim 0 <= @rate <= @earned_rate <= @highest
 
 pub fn Pace.new(highest: PerSecond) -> Pace {
   rate = min(starting_rate, highest)
-  Pace { highest, rate, calm_rate: rate }
+  Pace { highest, rate, earned_rate: rate, calm_rate: rate }
 }
 
 // `achieved` is the rate that the walker really kept, which is all that the verdict is about.
 // `is_behind` says that it's likely to miss its deadline.
-pub fn Pace.adjust(edit self, verdict: Verdict, achieved: Size, is_behind: Bool) {
+pub fn Pace.adjust(edit self, verdict: Verdict, blame: Blame, achieved: Size, is_behind: Bool) {
   // Over the limit, it goes slower than it was allowed to and than it really went, or else rests.
   claim if verdict.is_over_limit { @rate < min(old @rate, achieved) or @rate == 0 }
   claim if verdict is :causing { @rate * 2 <= old @rate }
@@ -40,7 +41,18 @@ pub fn Pace.adjust(edit self, verdict: Verdict, achieved: Size, is_behind: Bool)
   claim if not verdict.is_over_limit { @rate >= old @rate }
   claim if verdict is :clear | :seeing { @rate >= 1 }
 
-  @held_by = next_restraint(@held_by, verdict, is_behind, has_recovered: @rate >= @calm_rate)
+  // What chance takes doesn't add up. It all comes back in the next round that's within the limit.
+  claim if blame is :chance { @earned_rate >= old @earned_rate }
+  claim if blame is :chance and not verdict.is_over_limit { @rate >= old @earned_rate }
+
+  // While the slowdown is its own, the cuts stand, and none of them is owed back later.
+  claim if blame is :own { @rate <= max(old @rate, 1) and @earned_rate == @rate }
+
+  // It only starts to put its waiting down to its own slowdown once one has been shown.
+  claim if @held_by is :own_slowdown {
+    blame is :own or verdict is :causing or old @held_by is :own_slowdown
+  }
+
   if @wary_rounds_left > 0 { @wary_rounds_left -= 1 }
   tried = min(@rate, achieved)
   match verdict {
@@ -50,6 +62,7 @@ pub fn Pace.adjust(edit self, verdict: Verdict, achieved: Size, is_behind: Bool)
       @rate = tried / 2
     }
     :suspected => @rate = tried * 85 / 100
+    _ if blame is :own => @rate = max(@rate, 1)
     :near_limit => if is_behind { @rate = @raised(tried, careful_rise) }
     :seeing => {
       // While the server struggles, only a deadline is a reason to go faster than before.
@@ -61,6 +74,10 @@ pub fn Pace.adjust(edit self, verdict: Verdict, achieved: Size, is_behind: Bool)
       @calm_rate = max(@calm_rate, @rate)
     }
   }
+
+  if blame is :chance and not verdict.is_over_limit { @rate = max(@rate, @earned_rate) }
+  @earned_rate = if blame is :own { @rate } else { max(@rate, @earned_rate) }
+  @held_by = next_restraint(@held_by, verdict, blame, is_behind, has_recovered: @rate >= @calm_rate)
 }
 
 // Why the walker waits between operations.
@@ -68,12 +85,21 @@ pub fn Pace.restraint(self) -> Cause {
   if @rate == @highest { :ceiling } else { @held_by }
 }
 
-// The climb back after a cut is put down to that cut.
-table next_restraint(last: Cause, verdict: Verdict, is_behind: Bool, has_recovered: Bool) -> Cause {
-  _             | :causing or :suspected or :near_limit | _     | _     => :own_slowdown
-  _             | :seeing                               | false | _     => :other_slowdown
-  :own_slowdown | _                                     | _     | false => :own_slowdown
-  _             | _                                     | _     | _     => :speeding_up
+// The climb back after a cut for its own slowdown is put down to that cut.
+table next_restraint(
+  last: Cause,
+  verdict: Verdict,
+  blame: Blame,
+  is_behind: Bool,
+  has_recovered: Bool,
+) -> Cause {
+  _             | _           | :own | _     | _     => :own_slowdown
+  _             | :causing    | _    | _     | _     => :own_slowdown
+  _             | :suspected  | _    | _     | _     => :precaution
+  _             | :seeing     | _    | false | _     => :other_slowdown
+  :own_slowdown | _           | _    | _     | false => :own_slowdown
+  _             | :near_limit | _    | _     | _     => :precaution
+  _             | _           | _    | _     | _     => :speeding_up
 }
 
 // Just below a rate that did harm, it creeps, so that it seldom goes over the limit again.
@@ -81,16 +107,21 @@ fn Pace.rise_from(self, tried: Size) -> Size {
   if @wary_rounds_left > 0 and tried >= @harmful_rate * 3 / 4 { careful_rise } else { bold_rise }
 }
 
+// A new rate has to be earned by reaching the last one. One that it has had before doesn't, or a
+// walker that's short of processors would never climb back from a cut.
 fn Pace.raised(self, tried: Size, percent: Size) -> PerSecond {
-  min(max(@rate, tried + max(tried * percent / 100, 1)), @highest)
+  regained = min(step_up(@rate, percent), @calm_rate)
+  min(max(@rate, max(step_up(tried, percent), regained)), @highest)
 }
 
+fn step_up(rate: Int, percent: Size) -> Int { rate + max(rate * percent / 100, 1) }
+
 // A deadline makes no difference at all once the walker is over the limit.
-pub fn ignores_deadline(pace: Pace, verdict: Verdict, achieved: Size) -> Bool {
-  claim if verdict.is_over_limit { result }
+pub fn ignores_deadline(pace: Pace, verdict: Verdict, blame: Blame, achieved: Size) -> Bool {
+  claim if verdict.is_over_limit or blame is :own { result }
 
   var hurried = copy pace, unhurried = copy pace
-  hurried.adjust(verdict, achieved, is_behind: true)
-  unhurried.adjust(verdict, achieved, is_behind: false)
+  hurried.adjust(verdict, blame, achieved, is_behind: true)
+  unhurried.adjust(verdict, blame, achieved, is_behind: false)
   hurried == unhurried
 }

@@ -1,3 +1,8 @@
+// A convincing round is the walk's own, as on a calm server, and the others show nothing together.
+fn calm_blame(verdict: Verdict) -> Blame {
+  if verdict is :causing { :own } else { :chance }
+}
+
 // Returns the rate after each verdict, for a walker that keeps up with its pace.
 fn rates_after(
   verdicts: [Verdict],
@@ -6,7 +11,7 @@ fn rates_after(
 ) -> List<Int> {
   var pace = Pace.new(highest)
   verdicts.map(verdict => {
-    pace.adjust(verdict, achieved: pace.rate, is_behind: is_behind)
+    pace.adjust(verdict, calm_blame(verdict), achieved: pace.rate, is_behind: is_behind)
     pace.rate
   })
 }
@@ -35,9 +40,9 @@ test "if even its slowest rate does harm, it rests" {
 
 test "a rate that wasn't reached isn't built on, and a cut starts from the one that was" {
   var pace = Pace.new(1000)
-  pace.adjust(:clear, achieved: 50, is_behind: true)
+  pace.adjust(:clear, :chance, achieved: 50, is_behind: true)
   expect pace.rate == 200
-  pace.adjust(:causing, achieved: 50, is_behind: true)
+  pace.adjust(:causing, :own, achieved: 50, is_behind: true)
   expect pace.rate == 25
 }
 
@@ -57,13 +62,59 @@ test "now and then being blamed for a neighbor doesn't grind it down" {
   expect rates_after(verdicts).last() == 1000
 }
 
-test "waiting is put down to a cut only until the rate is back where it was" {
+// Returns the rate and the reason for waiting after each round, for a walker that reaches 85% of
+// its pace.
+fn paces_after(rounds: [(Verdict, Blame)], is_behind: Bool = false) -> List<(Int, Cause)> {
   var pace = Pace.new(1000)
-  verdicts: [Verdict] = [:suspected, :clear, :clear, :seeing]
-  causes = verdicts.map(verdict => {
-    pace.adjust(verdict, achieved: pace.rate, is_behind: false)
-    pace.restraint()
+  rounds.map(((verdict, blame)) => {
+    pace.adjust(verdict, blame, achieved: pace.rate * 85 / 100, is_behind: is_behind)
+    (pace.rate, pace.restraint())
   })
+}
 
-  expect causes == [:own_slowdown, :own_slowdown, :speeding_up, :other_slowdown]
+test "what chance took comes back in the next round that's within the limit" {
+  (verdict, cause) =
+    each((Verdict.clear, Cause.speeding_up), (:near_limit, :precaution), (:seeing, :other_slowdown))
+  expect paces_after([
+    (:suspected, :chance),
+    (:causing, :chance),
+    (:suspected, :chance),
+    (verdict, :chance),
+  ]) == [(144, :precaution), (61, :own_slowdown), (43, :precaution), (200, cause)]
+}
+
+test "while the slowdown is its own the cuts stand, and after that it has to climb back" {
+  rounds: [(Verdict, Blame)] = [
+    (:suspected, :chance),
+    (:suspected, :own),
+    (:clear, :own),
+    (:seeing, :own),
+    (:clear, :chance),
+  ]
+  expect paces_after(rounds, is_behind: each(false, true)) == [
+    (144, :precaution),
+    (103, :own_slowdown),
+    (103, :own_slowdown),
+    (103, :own_slowdown),
+    (128, :own_slowdown),
+  ]
+}
+
+test "waiting is put down to a cut only until the rate is back where it was" {
+  rounds: [(Verdict, Blame)] = [
+    (:suspected, :own),
+    (:clear, :chance),
+    (:near_limit, :chance),
+    (:clear, :chance),
+    (:near_limit, :chance),
+    (:seeing, :chance),
+  ]
+  expect paces_after(rounds) == [
+    (144, :own_slowdown),
+    (180, :own_slowdown),
+    (180, :own_slowdown),
+    (200, :speeding_up),
+    (200, :precaution),
+    (200, :other_slowdown),
+  ]
 }

@@ -195,6 +195,21 @@ fn Survey.learn_from(edit self, trial: Trial, achieved: Size) {
   // Any other round costs it no speed, however slow the lookups were throughout.
   claim if not judge.exceeds(trial, old @judge.limit) { @pace.rate >= old @pace.rate }
 
+  // While the recent rounds are within the limit together, no cut lasts unless this round showed
+  // harm, and each round that's within the limit on one reference gets back all that chance took.
+  claim if @judge.is_within_together() and not Judge.decide returned :causing {
+    @pace.earned_rate >= old @pace.earned_rate
+  }
+
+  claim if @judge.is_within_together()
+      and not judge.exceeds(trial, @judge.limit)
+      and trial.before.reach == trial.after.reach {
+    @pace.rate >= old @pace.earned_rate
+  }
+
+  // While the slowdown is its own, it gets no faster, apart from ending a rest.
+  claim if Judge.blame returned :own { @pace.rate <= max(old @pace.rate, 1) }
+
   // If the reference was lost along the way, quick lookups are no reason to speed up.
   if trial.before.reach != trial.after.reach and trial.slowdown() <= @judge.limit { return }
 
@@ -202,7 +217,7 @@ fn Survey.learn_from(edit self, trial: Trial, achieved: Size) {
   is_behind = forecast.is_behind(@deadline, @account.elapsed(), time_left)
   verdict = @judge.decide(trial)
   @account.count_round(verdict)
-  @pace.adjust(verdict, achieved, is_behind)
+  @pace.adjust(verdict, @judge.blame(verdict), achieved, is_behind)
   @print_progress(Progress {
     elapsed: @account.elapsed(),
     listed: @inventory.listed,

@@ -136,7 +136,7 @@ test "however it's held up, it puts no more time down to its pace than that aske
   (waited, _) = tasks.race(
     () => {
       survey = survey_of(300, Settings { ..usual, ceiling: each(250, 1000) })
-      waits: [Cause] = [:speeding_up, :ceiling, :own_slowdown, :other_slowdown]
+      waits: [Cause] = [:speeding_up, :ceiling, :own_slowdown, :precaution, :other_slowdown]
       waits.sum(cause => survey.account.spent(cause).ms())
     },
     () => hold_up(held, free),
