@@ -74,6 +74,13 @@ test "rounds within the limit don't excuse the others, if all together are over 
   expect blames_for(trials).last() == :own
 }
 
+// These are from a real walk beside busy processors, whose rounds came to -6% in all.
+test "a run of bad luck at the start isn't the walk's own" {
+  slowdowns = [87, 43, 105, 44, 116, 106, -71, -39, 43, 44, -48, -63]
+  expect not blames_for(slowdowns.flat_map(percent => unconvincing(1, 1000 + percent * 10)))
+    .has(:own)
+}
+
 test "a few stalls aren't the walk's own, however long" {
   expect not blames_for(unconvincing(30, 1000) + unconvincing(4, 1 << 53)).has(:own)
 }
