@@ -1,10 +1,10 @@
 # Notes
 
 ## Open questions
-- **What if the recent rounds' total is over the limit, but only through a stall or two, or by no more
-  than their scatter?** That counts as chance, so the speed comes back. Holding the total alone to the
-  limit would be stricter, but on a model, one stall every two minutes then cost half the speed.
-  README.md says what this can miss.
+- **What if the recent rounds' total is over the limit, but only through a stall or two, by no more
+  than their scatter, or before there are 40 of them?** That counts as chance, so the speed comes back.
+  Holding the total alone to the limit would be stricter, but would let chance grind the pace down: on a
+  model, one stall every two minutes then cost half the speed. README.md says what this can miss.
 - **Is Stet's own refusal good enough for a YIELDWALK_HOME that the sandbox may never be given,** which
   is `/`, a folder above my home folder, or one in /dev, /proc or /sys? It comes before the program
   begins, with exit code 2 and no inventory. But its message names the value, and not the variable.

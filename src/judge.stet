@@ -19,7 +19,8 @@ pub table Verdict | is_over_limit: Bool | text: Str {
 // Whether the recent rounds show a slowdown to be the walk's own. If they don't, it may be chance.
 pub type Blame = own | chance
 
-// These take about a minute. Far fewer would often be over the limit together by chance.
+// These take about a minute. Fewer aren't judged together, since they may have none of a busy
+// server's rare, very slow pauses, and a run of bad luck would then look convincing.
 const recent_rounds = 40
 
 // Lookups that take this many times as long as in the calmest recent round show a slowdown.
@@ -121,7 +122,9 @@ pub fn Judge.blame(self, verdict: Verdict) -> Blame {
   is_shown_alone = verdict is :causing
     and @recent.last() is some(latest)
     and latest.is_slower_than_pauses_of(@recent)
-  is_shown_together = exceed_together(@recent, @limit) and convince_together(@recent)
+  is_shown_together = @recent.size == recent_rounds
+    and exceed_together(@recent, @limit)
+    and convince_together(@recent)
   if is_shown_alone or is_shown_together { :own } else { :chance }
 }
 

@@ -64,8 +64,8 @@ fn unconvincing(count: Size, working: Nanos) -> List<Trial> {
   List.filled(count, trial_of(1000, working, 1000, doubt: working))
 }
 
-test "five rounds can show together what none shows alone, if they're over the limit" {
-  expect blames_for(unconvincing(5, 1201)) == [:chance, :chance, :chance, :chance, :own]
+test "forty rounds can show together what none shows alone, if they're over the limit" {
+  expect blames_for(unconvincing(40, 1201)).find(:own) == 39
   expect not blames_for(unconvincing(100, 1200)).has(:own)
 }
 
@@ -82,7 +82,7 @@ test "a run of bad luck at the start isn't the walk's own" {
 }
 
 test "a few stalls aren't the walk's own, however long" {
-  expect not blames_for(unconvincing(30, 1000) + unconvincing(4, 1 << 53)).has(:own)
+  expect not blames_for(unconvincing(40, 1000) + unconvincing(4, 1 << 53)).has(:own)
 }
 
 test "a long calm doesn't hide harm for long, and old harm is forgotten" {
@@ -100,7 +100,7 @@ test "a convincing round may be a neighbor's burst, if a recent pause was as slo
 
 test "rounds on another reference don't count" {
   var judge = Judge.new(20)
-  for trial in unconvincing(10, 2000) { _ = judge.decide(trial) }
+  for trial in unconvincing(recent_rounds, 2000) { _ = judge.decide(trial) }
   judge.forget()
   verdict = judge.decide(trial_of(1000, 1000, 1000))
   expect judge.blame(verdict) == :chance
