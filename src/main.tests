@@ -198,6 +198,21 @@ test "a limit that makes no sense is refused" {
   with_tool(() => expect run_command("top {option}").exit_code == 2)
 }
 
+test "a refusal says what's wrong, and prints no inventory" {
+  (options, message) = each(
+    ("--max-slowdown 0", "--max-slowdown must be at least 1"),
+    ("--max-slowdown off", "--max-slowdown has to be an integer"),
+    ("--max-slowdown 1000000 --reference gone", "the reference can't be opened"),
+    ("--deadline soon", "--deadline has to be a length of time"),
+  )
+
+  with_tool(() => {
+    Server.loses_reference_at = 0s
+    result = run_command("top {options}")
+    expect result.exit_code == 2 and result.stdout == "" and result.stderr.contains(message)
+  })
+}
+
 test "the largest limits are accepted" {
   most = Int.max_value()
   with_tool(() => {
