@@ -1,13 +1,9 @@
 # Notes
 
 ## Open questions
-- **What if the recent rounds' total is over the limit, but only through a stall or two, by no more
-  than their scatter, or before there are 40 of them?** That counts as chance, so the speed comes back.
-  Holding the total alone to the limit would be stricter, but would let chance grind the pace down: on a
-  model, one stall every two minutes then cost half the speed. README.md says what this can miss.
-- **Is Stet's own refusal good enough for a YIELDWALK_HOME that the sandbox may never be given,** which
-  is `/`, a folder above my home folder, or one in /dev, /proc or /sys? It comes before the program
-  begins, with exit code 2 and no inventory. But its message names the value, and not the variable.
+- **Should there be a finish estimate while it's still copying FILE?** There's none. Until FILE ends it
+  can't know what's left to walk, and the only speed that it has seen is that of copying. So progress
+  gives the time left to copy, and only says "past the deadline" if the copying alone will be.
 
 ## Rules that always hold
 1. The walker never does more operations in any one second than my ceiling, even after a pause.
@@ -21,15 +17,22 @@
 7. Any folder that I can read can be listed, wherever my home folder is.
 8. The part that times the lookups is confined, and can write nothing.
 9. Progress says "disk lookups" only if the disk is really being read.
+10. In an unchanged tree, wherever and however often a walk is cut off and resumed, the inventory is
+    byte for byte that of one unbroken walk.
+11. A resumed walk is never called complete if any part of it couldn't read something.
+12. Whatever the FILE of `--resume` holds, it never leads the walk out of my folder, or over my ceiling.
 
 ## Other rules
-- An operation is opening a folder, reading one batch of its names, examining one entry, or one
-  reference lookup. One may take a few system calls. Closing a file, printing, and asking at the start
-  whether the folder is my home folder don't count. In /proc, all of a folder's names come as one batch.
+- An operation is opening a folder, reading one batch of its names, examining one entry, reading up to
+  64 KiB of FILE, or one reference lookup. One may take a few system calls. Closing a file and printing
+  don't count. Nor, at the start, do opening FILE and asking whether the folder is my home folder. In
+  /proc, all of a folder's names come as one batch.
 - A lookup reads one block of a file and throws it away, since looking up a name is answered from memory
   and wouldn't feel a busy disk. To keep it from reading any file, name a folder as the reference.
 - The slowdown limit is on the walker's own share: how much longer the average lookup takes while it
   works than while it pauses. Slowness that's there in the pauses too is someone else's.
+- It counts as chance, so the speed comes back, if the recent rounds' total is over the limit only
+  through a stall or two, by no more than their scatter, or before there are 40 of them.
 - When the deadline can't be met, the walker says so, and finishes late.
 - When no disk can be timed, it says so, and walks on up to its ceiling.
 - Where the lookups may not read the folder, it can't pick its own file, and they time the folder's
@@ -44,7 +47,8 @@
 - A byte of a name that isn't UTF-8 is written as the character U+10FE00 plus that byte, so two names
   never look the same.
 - An entry that can't be examined has a line with `path` and `error`. A folder that can't be read
-  keeps its own line. Both are named on standard error.
+  keeps its own line, and gets one `unread` line, before those of any names that it did give. Both are
+  named on standard error.
 - An entry that's removed before it's examined isn't listed, and is counted as vanished.
 - The named folder may be a link, but not an inherited descriptor such as /dev/fd/7. The walk enters
   other disks that are mounted below it, and a reference that it picked follows it there.
@@ -63,6 +67,8 @@
 - If YIELDWALK_HOME is set, isn't empty and isn't the real path of my folder, it refuses to start, with
   exit code 2 and a message that names the variable. Another way to spell that folder, such as a
   relative path or a link, is refused too, but a `/./` in the path is ignored.
+- If YIELDWALK_HOME is `/`, a folder above my home folder, or one in /dev, /proc or /sys, Stet refuses it
+  before the program begins, with exit code 2 and no inventory. That message names only the value.
 - Reading a folder, or a reference that belongs to someone else, may update its time of access.
 - A fifth of the ceiling, from 1 to 50 a second, is kept for lookups, so the lowest ceiling is 2.
   Below a ceiling of 250, work and pauses last longer, to get as many lookups.
@@ -86,3 +92,21 @@
   that starts that process is killed, Stet itself ends the walk, with 101.
 - If it's started in the idle disk class, it stays there. If it can't lower its priority, it warns and
   goes on.
+
+## Other rules for `--resume FILE`
+- The folder that FILE's last line is in, or says is unread, is read again for the names that come
+  later. If that fails, its `unread` line comes after the entries that FILE has of it. So in FILE such a
+  line may be anywhere in its folder's turn.
+- A line may be spelled as any JSON, but has just the members of its form, and a `kind` or an `error`
+  that a walk can print. A path that no name could give, such as one with a NUL, isn't of any form.
+- A line that's longer than any walk could print there is bad. That's over 1 MiB, plus six times the
+  path of the folder that FILE has come to.
+- If a read of FILE fails, it stops as it does at a bad line. No refusal prints an account.
+- If the folder itself can't be read, it doesn't start, and prints nothing, as in a fresh walk.
+- A folder that's still to be walked counts as vanished if it's now a file. Below a top folder that
+  can't be opened, as in /proc, one that's now a link is followed if that stays inside the top.
+- The folders above FILE's last line aren't read. The top is opened, and so is one for each 2,048 bytes
+  of the path.
+- No file that FILE lists is picked as the reference. So without `--reference`, the copying is paced by
+  name lookups.
+- It finds out where standard output goes from /dev/stdout, so it can't tell on a system without one.
