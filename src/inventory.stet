@@ -1,22 +1,18 @@
-// The inventory: one line of JSON on standard output for each entry.
+// The inventory: one line of JSON on standard output for each entry, and each unread folder.
 import io
-import json { Json }
+import json
 import system { FsError }
+import ./line { EntryLine, UnexaminedLine, UnreadLine }
 import ./walker { Finding }
 
 const write_size = 64 << 10
-
-// `modified` is in seconds since 1970.
-data Line is Json { path: Text, kind: Text, size: Int, modified: Int }
-
-data UnexaminedLine is Json { path: Text, error: Text }
 
 pub type Inventory {
   pub readonly listed: Int = 0,
   pub readonly vanished: Int = 0,
   pub readonly unreadable: Int = 0,
   pub readonly unwritten: Text = "",
-  pub readonly paths: ProofOnly<List<List<u8>>> = proof_only([]),  // that of each line so far
+  pub readonly paths: ProofOnly<List<List<u8>>> = proof_only([]),  // that of each entry so far
 }
   claim @listed == @paths.size and @unreadable >= 0
 
@@ -27,41 +23,55 @@ pub fn Inventory.add(edit self, finding: Finding) {
   claim @unreadable == old @unreadable + if walker.is_unreadable(finding) { 1 } else { 0 }
   claim if walker.is_unreadable(finding) { Log.line called }
 
-  // An entry adds one line, which has its path. Nothing else adds any.
+  // An entry or an unread folder adds one line, which has its path. Nothing else adds any.
   claim match finding {
-    :entry(path, _) => any json.encode<Line>(line) returned text {
-      line.path == system.escaped_name(path) and @unwritten == old @unwritten + text + "\n"
+    :entry(path, _) => any json.encode<EntryLine>(fields) returned text {
+      fields.path == system.escaped_name(path) and @unwritten == old @unwritten + text + "\n"
     }
-    :unexamined(path, _) => any json.encode<UnexaminedLine>(line) returned text {
-      line.path == system.escaped_name(path) and @unwritten == old @unwritten + text + "\n"
+    :unexamined(path, _) => any json.encode<UnexaminedLine>(fields) returned text {
+      fields.path == system.escaped_name(path) and @unwritten == old @unwritten + text + "\n"
     }
-    :unread_folder(_, _) | :vanished | :nothing => @unwritten == old @unwritten
+    :unread_folder(path, _) => any json.encode<UnreadLine>(fields) returned text {
+      fields.unread == system.escaped_name(path) and @unwritten == old @unwritten + text + "\n"
+    }
+    :vanished | :nothing => @unwritten == old @unwritten
   }
 
   match finding {
-    :entry(path, details) => @add_line(path, json.encode(Line {
+    :entry(path, details) => @add_entry(path, json.encode(EntryLine {
       path: system.decode_file_name(path),
       kind: details.kind.name,
       size: details.size,
       modified: details.modified.seconds,
     }))
     :unexamined(path, reason) => {
-      @add_line(path, json.encode(UnexaminedLine {
+      @add_entry(path, json.encode(UnexaminedLine {
         path: system.decode_file_name(path),
         error: reason.name,
       }))
 
       @report_unreadable(path, reason)
     }
-    :unread_folder(path, reason) => @report_unreadable(path, reason)
+    :unread_folder(path, reason) => {
+      @add_line(json.encode(UnreadLine {
+        unread: system.decode_file_name(path),
+        error: reason.name,
+      }))
+
+      @report_unreadable(path, reason)
+    }
     :vanished => @vanished += 1
     :nothing => {}
   }
 }
 
-fn Inventory.add_line(edit self, path: [u8], line: Str) {
-  @unwritten.add(line)
+fn Inventory.add_line(edit self, text: Str) {
+  @unwritten.add(text)
   @unwritten.push('\n')
+}
+
+fn Inventory.add_entry(edit self, path: [u8], text: Str) {
+  @add_line(text)
   @listed += 1
   @paths = proof_only(@paths + [path])
 }

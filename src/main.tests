@@ -1,5 +1,6 @@
 // These tests run the real main on a simulated machine.
 import exec { Script }
+import file_details
 import sim
 import tasks
 import server/scenarios { CommandResult, main_host, run_command, start_command }
@@ -39,6 +40,24 @@ test "a folder that can't be read is named, and the exit code is 1" {
     expect result.stdout.contains(`{"path":"orders/\"1\"\n","error":"denied"}`)
     expect result.stderr.contains(`yieldwalk: can't read "orders/\x221\x22\x0a": access is denied`)
     expect result.stderr.contains("INCOMPLETE: listed 3 entries in 0.4s. 1 couldn't be read.")
+  })
+}
+
+fn forbid(path: Path) {
+  main_host().edit_disk(disk => {
+    with Fs, Disk, FileInfo, FileControl = edit disk {
+      file_details.chmod(path, 0) catch _ { panic("it's there") }
+    }
+  })
+}
+
+test "a folder that can't be read gets a line of its own, which isn't an entry" {
+  with_tool(() => {
+    forbid("top/orders")
+    result = run_command("top")
+    expect result.exit_code == 1
+    expect result.stdout.lines()[2..] == [`{"unread":"orders","error":"denied"}`]
+    expect result.stderr.contains("INCOMPLETE: listed 2 entries in 0.4s. 1 couldn't be read.")
   })
 }
 

@@ -44,7 +44,8 @@ finally:
     walk.send_signal(signal.SIGCONT)
 rest, messages = walk.communicate()
 
-entries = {entry["path"]: entry for entry in map(json.loads, (output + rest).splitlines())}
+lines = [json.loads(line) for line in (output + rest).splitlines()]
+entries = {line["path"]: line for line in lines if "unread" not in line}
 assert outside.events() == []
 assert "top/recipe" not in dict(inside.events())
 assert entries[f"a/b/{SLOW - 1}"]["size"] == 0
@@ -54,6 +55,7 @@ assert "a/b/secret" not in entries
 # It says which folders it missed, and doesn't call the inventory complete.
 missed = [line.split('"')[1] for line in messages.decode().splitlines() if "can't read" in line]
 assert missed == ["a/c", "absolute", "chained", "parent", "relative"], messages
+assert [line for line in lines if "unread" in line] == [{"unread": path, "error": "denied"} for path in missed]
 assert walk.returncode == 1 and b"INCOMPLETE" in messages
 
 # The watcher would have seen a link being followed.
