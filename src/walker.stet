@@ -12,6 +12,7 @@ import system { At, FileId, FsError, OpenFile }
 import tasks
 import unix { Metadata }
 import ./forecast { Branch }
+import ./line
 import ./route { Route, Sighting }
 
 // The system refuses a path of about 4,096 bytes. So a folder that's this far below the last anchor
@@ -302,7 +303,7 @@ fn Walker.start_examining(edit self) {
 
 fn Walker.folder_failure(self, reason: FsError) -> Finding {
   if reason is :missing | :not_folder { return :vanished }
-  :unread_folder(copy @route.prefix.strip_suffix("/") else ".".bytes, reason)
+  :unread_folder(line.folder_path(@route.prefix), reason)
 }
 
 fn Walker.examine_next(edit self) -> Finding {
