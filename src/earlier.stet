@@ -12,18 +12,26 @@ const room_beyond_folder = 1 << 20
 // Why a walk can't be resumed.
 pub type Refusal = unreadable(io.Error) | is_output | bad_line(number: Int, Flaw)
 
+pub fn Refusal.reason(self) -> LogLine {
+  match self {
+    :unreadable(cause) => "{cause}"
+    :is_output => "standard output goes to that same file"
+    :bad_line(number, flaw) => "line {number} {flaw.text}"
+  }
+}
+
 // A line without its line break, and what it says.
 pub data Copied { text: Text, record: Record }
 
 pub type Earlier {
   pub readonly is_at_end: Bool = false,
+  pub readonly lines: Int = 0,  // how many have been taken
   file: io.File,
   size: Int,
   offset: Size = 0,
   held: List<u8> = [],  // what has been read, of which `taken` bytes have been passed on
   taken: Size = 0,
   is_overlong: Bool = false,  // the start of the next line was thrown away
-  lines: Int = 0,
 }
 
 pub fn Earlier.open(path: Path) -> Earlier {
@@ -67,10 +75,7 @@ pub fn Earlier.next_line(edit self, prefix: [u8]) -> Copied? {
 
   @lines += 1
   @taken += bytes.size + 1
-  if @is_overlong { fail @refusal(:wrong_form) }
-  text = bytes.utf8() else fail @refusal(:wrong_form)
-  Copied { text, record: line.parse(text) catch flaw { fail @refusal(flaw) } }
+  if @is_overlong { fail Refusal.bad_line(@lines, :wrong_form) }
+  text = bytes.utf8() else fail Refusal.bad_line(@lines, :wrong_form)
+  Copied { text, record: line.parse(text) catch flaw { fail Refusal.bad_line(@lines, flaw) } }
 }
-
-// Blames the latest line.
-pub fn Earlier.refusal(self, flaw: Flaw) -> Refusal { :bad_line(@lines, flaw) }

@@ -2,6 +2,7 @@
 import io
 import json
 import system { FsError }
+import ./earlier { Copied }
 import ./line { EntryLine, UnexaminedLine, UnreadLine }
 import ./walker { Finding }
 
@@ -9,6 +10,7 @@ const write_size = 64 << 10
 
 pub type Inventory {
   pub readonly listed: Int = 0,
+  pub readonly copied: Int = 0,  // those of the listed entries that came from an earlier inventory
   pub readonly vanished: Int = 0,
   pub readonly unreadable: Int = 0,
   pub readonly unwritten: Text = "",
@@ -34,6 +36,7 @@ pub fn Inventory.add(edit self, finding: Finding) {
     :unread_folder(path, _) => any json.encode<UnreadLine>(fields) returned text {
       fields.unread == system.escaped_name(path) and @unwritten == old @unwritten + text + "\n"
     }
+    :copied(copied) => @unwritten == old @unwritten + copied.text + "\n"
     :vanished | :nothing => @unwritten == old @unwritten
   }
 
@@ -60,9 +63,22 @@ pub fn Inventory.add(edit self, finding: Finding) {
 
       @report_unreadable(path, reason)
     }
+    :copied(copied) => @add_copy(copied)
     :vanished => @vanished += 1
     :nothing => {}
   }
+}
+
+fn Inventory.add_copy(edit self, copied: Copied) {
+  record = copied.record
+  if record.name is none {
+    @add_line(copied.text)
+  } else {
+    @add_entry(record.path(), copied.text)
+    @copied += 1
+  }
+
+  if record.error is some(reason) { @report_unreadable(record.path(), reason) }
 }
 
 fn Inventory.add_line(edit self, text: Str) {

@@ -149,6 +149,7 @@ fn run(options: Options, home_folder: Path?) -> u8 {
 fn report_failure(failure: Failure) -> u8 {
   match failure {
     :cannot_start(cause) => io.report(2, "yieldwalk: {cause}")
+    :cannot_resume(refusal) => io.report(2, "yieldwalk: can't resume: {refusal.reason()}")
     :bad_reference => io.report(2, "yieldwalk: the reference can't be opened")
     :cannot_measure =>
       io.report(3, "yieldwalk: the inventory is incomplete: a lookup got no answer")

@@ -3,7 +3,12 @@
 //
 // A folder is given all of its names, and each is then passed. After that its subfolders are
 // entered in turn, and it's left.
+//
+// A resumed walk first retraces the route of the earlier one, whose entries are copied in place of
+// being given and passed.
 part proofs/route
+
+import ./line { Part }
 
 pub type Name = List<u8> where not it.is_empty() and not it.has('/')
 
@@ -34,6 +39,8 @@ pub type Route {
   // The current folder's path and a slash, or nothing for the top.
   pub readonly prefix: List<u8> = [],
   pub readonly names: List<Name> = [],  // those still to examine, with the next one last
+  // The last name that was copied in the current folder, or nothing. Only later ones are examined.
+  pub readonly last_copied: List<u8> = [],
   pub readonly levels: List<Level> = [Level { prefix_size: 0, prefix: proof_only([]) }],
   pub readonly is_reading: ProofOnly<Bool> = proof_only(true),  // more names may come
   pub readonly history: ProofOnly<History> = proof_only(History {}),
@@ -114,7 +121,9 @@ pub fn Route.add_names(edit self, take names: List<List<u8>>) {
   claim (old @history).given.is_prefix_of(@history.given)
   claim every name in old names { @history.given.has(@prefix + name) }
 
-  for name in take names { @add_name(name) }
+  for name in take names {
+    if name > @last_copied { @add_name(name) }
+  }
 }
 
 fn Route.add_name(edit self, take name: Name) {
@@ -123,6 +132,22 @@ fn Route.add_name(edit self, take name: Name) {
   proof splits_back(@prefix, name)
   @history = proof_only(History { ..@history, given: @history.given + [@prefix + name] })
   @names.push(name)
+}
+
+// The earlier inventory has this entry of the current folder.
+pub fn Route.copy_entry(edit self, name: Part, is_folder: Bool) {
+  proved require @is_reading and @names.is_empty() and name > @last_copied
+
+  proof splits_back(@prefix, name)
+  @history = proof_only(
+    History {
+      ..@history.after_seeing(@prefix + name, if is_folder { :folder } else { :other }),
+      given: @history.given + [@prefix + name],
+    }
+  )
+
+  @last_copied = name
+  if is_folder { @levels[@levels.size - 1].subfolders.push(name) }
 }
 
 // The folder has no more names.
@@ -182,6 +207,7 @@ pub fn Route.enter_subfolder(edit self) -> Bool {
   level.entered += 1
   @prefix.extend(name)
   @prefix.push('/')
+  @last_copied.clear()
   @levels.push(Level { prefix_size: @prefix.size, prefix: proof_only(@prefix) })
   @history = proof_only(@history.after_entering(@prefix))
   @is_reading = proof_only(true)

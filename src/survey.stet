@@ -4,6 +4,7 @@ import io
 import tasks
 import ./account { Account }
 import ./ceiling { Ceiling, PerSecond }
+import ./earlier { Refusal }
 import ./forecast { Forecast }
 import ./inventory { Inventory }
 import ./judge { Judge, Percent, Trial }
@@ -37,7 +38,12 @@ pub data Settings {
   has_named_reference: Bool = false,
 }
 
-pub type Failure = cannot_start(io.Error) | bad_reference | cannot_measure | output_lost(io.Error)
+pub type Failure =
+  | cannot_start(io.Error)
+  | cannot_resume(Refusal)
+  | bad_reference
+  | cannot_measure
+  | output_lost(io.Error)
 
 pub type Survey {
   pub readonly inventory: Inventory,
@@ -410,7 +416,13 @@ fn Survey.try_step(edit self) -> Bool {
     Walker.step.calls.size == if result { 1 } else { 0 }
   }
 
-  outcome = @ceiling.run(() => @walker.step()) catch e { fail Failure.cannot_start(e) }
+  outcome = @ceiling.run(() => @walker.step()) catch e {
+    match e {
+      io.Error(cause) => fail Failure.cannot_start(cause)
+      Refusal(refusal) => fail Failure.cannot_resume(refusal)
+    }
+  }
+
   finding = outcome else return false
   @inventory.add(finding)
   @reference.consider(finding)

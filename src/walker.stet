@@ -7,12 +7,16 @@
 //
 // Stet won't open a folder in /proc, but will list one. So if opening a folder is denied, the next
 // operation tries to list it whole, and its entries are then examined by their paths.
+//
+// A resumed walk opens the top, and then follows the earlier inventory line by line, without
+// touching the tree. It goes on by reading the folder in which that ended.
 import io
 import system { At, FileId, FsError, OpenFile }
 import tasks
 import unix { Metadata }
+import ./earlier { Copied, Earlier }
 import ./forecast { Branch }
-import ./line
+import ./line { Flaw, Record }
 import ./route { Route, Sighting }
 
 // The system refuses a path of about 4,096 bytes. So a folder that's this far below the last anchor
@@ -24,10 +28,20 @@ pub type Finding =
   | entry(path: List<u8>, Metadata)
   | unexamined(path: List<u8>, FsError)     // the entry is there, but its details can't be read
   | unread_folder(path: List<u8>, FsError)  // some or all of what's in it is missed
+  | copied(Copied)                          // a line of the earlier inventory
   | vanished                                // it was removed after its name was read
   | nothing
 
-type Stage = opening_top | opening | reading | listing | examining | finished
+type Stage =
+  | opening_top
+  | listing_top
+  | checking_top  // in place of listing it, in a resumed walk
+  | copying
+  | opening
+  | reading
+  | listing
+  | examining
+  | finished
 
 // An open folder, from which those below it are opened.
 type Anchor { folder: OpenFile, prefix_size: Size }
@@ -39,19 +53,21 @@ pub type Walker {
   pub readonly operations: Int = 0,
   pub readonly has_missed: ProofOnly<Bool> = proof_only(false),  // something couldn't be read
   top: Path,
+  earlier: Earlier?,  // until it has been copied
   stage: Stage = :opening_top,
   pub readonly route: Route = Route.new(),
   folder: OpenFile? = none,
   anchors: List<Anchor> = [],
   folders_entered: Int = 0,
-  likely_subfolders: Int = 0,  // as the current folder's listing says, for the estimate
+  likely_subfolders: Int = 0,     // as the current folder's listing says, for the estimate
+  is_known_unread: Bool = false,  // the earlier inventory says so of the current folder
   opened: ProofOnly<List<Opened>> = proof_only([]),
 }
   claim if @folder is some(folder) {
     @opened.has(Opened { id: folder.id(), prefix: @route.prefix })
   }
   claim @has_anchors_on_route()
-  claim @route.is_reading == (@stage is :opening_top | :opening | :reading | :listing)
+  claim @route.is_reading == (@stage is not :examining | :finished)
   claim @route.is_finished() == (@stage is :finished)
 
 spec fn Walker.has_anchors_on_route(self) -> Bool {
@@ -63,27 +79,36 @@ spec fn Walker.has_anchors_on_route(self) -> Bool {
   }
 }
 
-pub fn Walker.new(top: Path) -> Walker {
+pub fn Walker.new(top: Path, take earlier: Earlier? = none) -> Walker {
   claim result.top == top
 
-  Walker { top }
+  Walker { top, earlier }
 }
 
 pub fn Walker.is_finished(self) -> Bool { @stage is :finished }
 
-// Whether the top folder has been opened or listed.
-pub fn Walker.has_begun(self) -> Bool {
-  not (@stage is :opening_top | :listing and @route.prefix.is_empty())
-}
+// Whether the top folder has turned out to be readable.
+pub fn Walker.has_begun(self) -> Bool { @stage is not :opening_top | :listing_top | :checking_top }
 
-// Does the next operation. It only fails before the walk has begun.
+pub fn Walker.is_copying(self) -> Bool { @stage is :copying }
+
+// Does the next operation. It only fails before the walk has begun, or while it's copying.
 pub fn Walker.step(edit self) -> Finding {
   claim Disk.open.calls.size
       + FileInfo.read_names.calls.size
       + Fs.list.calls.size
       + FileInfo.stat.calls.size
+      + FileInfo.check_access.calls.size
+      + Disk.read_at.calls.size
     <= 1
-  claim never uses files except [Disk.open, FileInfo.read_names, Fs.list, FileInfo.stat]
+  claim never uses files except [
+    Disk.open,
+    FileInfo.read_names,
+    Fs.list,
+    FileInfo.stat,
+    FileInfo.check_access,
+    Disk.read_at,
+  ]
   claim before Disk.open(_, mode, _) { mode is :read }
   claim before FileInfo.stat(_, follow) { not follow }
 
@@ -151,9 +176,11 @@ pub fn Walker.step(edit self) -> Finding {
 
   finding = match @stage {
     :opening_top => @open_top()
+    :checking_top => @check_top()
+    :copying => @read_earlier()
     :opening => @open_subfolder()
     :reading => @read_names()
-    :listing => @list_unopened()
+    :listing_top | :listing => @list_unopened()
     :examining => @examine_next()
     :finished => panic("the walk is over")
   }
@@ -181,12 +208,18 @@ spec fn Walker.leads_to(self, at: At, path: [u8]) -> Bool {
 pub spec fn paths_in(finding: Finding) -> [List<u8>] {
   match finding {
     :entry(path, _) | :unexamined(path, _) => [path]
+    :copied(copied) => if copied.record.name is some(name) {
+      [copied.record.prefix + name]
+    } else {
+      []
+    }
     :unread_folder(_, _) | :vanished | :nothing => []
   }
 }
 
 pub spec fn is_unreadable(finding: Finding) -> Bool {
   finding is :unexamined(_, _) | :unread_folder(_, _)
+    or finding is :copied(copied) and copied.record.error is not none
 }
 
 // The system has given the last of a folder's names, or said that there's no such folder.
@@ -200,12 +233,76 @@ fn Walker.open_top(edit self) -> Finding {
   proved require @stage is :opening_top
 
   match Disk.open(@locate(@route.prefix), :read, :default) {
-    :ok(folder) => @start_reading(folder)
-    :failed(:denied) => @stage = :listing
+    :ok(folder) => {
+      @start_reading(folder)
+      if @earlier is not none { @stage = :copying }
+    }
+    :failed(:denied) => @stage = if @earlier is none { :listing_top } else { :checking_top }
     :failed(reason) => fail io.error(@top, reason)
   }
 
   :nothing
+}
+
+// The top's turn may be over, and then it mustn't be listed just to see whether it can be.
+fn Walker.check_top(edit self) -> Finding {
+  proved require @stage is :checking_top
+
+  if FileInfo.check_access(as_folder(@top), :read) is :failed(reason) {
+    fail io.error(@top, reason)
+  }
+
+  @stage = :copying
+  :nothing
+}
+
+fn Walker.read_earlier(edit self) -> Finding {
+  proved require @stage is :copying
+
+  edit source = @earlier else panic("it's kept until it has been copied")
+  source.read_piece()
+  if source.is_at_end {
+    @earlier = none
+    @stage = if @folder is none { :opening } else { :reading }
+  }
+
+  :nothing
+}
+
+// Takes the next line that has been read of the earlier inventory. That isn't an operation, and
+// all of them have to be taken before the next one.
+pub fn Walker.copy_line(edit self) -> Finding? {
+  if not @is_copying() { return none }
+
+  edit source = @earlier else panic("it's kept until it has been copied")
+  copied = try source.next_line(@route.prefix)
+  number = source.lines
+  @follow(copied.record) catch flaw { fail earlier.Refusal.bad_line(number, flaw) }
+  :copied(copied)
+}
+
+// Takes the route to where the earlier walk was when it printed this line. The route only goes
+// forward, and only into folders that it has been told of, so no other line can be followed.
+fn Walker.follow(edit self, record: Record) {
+  proved require @stage is :copying
+
+  while @route.prefix != record.prefix {
+    @start_examining()
+    @move_on()
+    if @is_finished() { fail Flaw.out_of_order }
+    @stage = :copying
+  }
+
+  if record.name is some(name) {
+    if name == @route.last_copied { fail Flaw.repeated }
+    if name < @route.last_copied { fail Flaw.out_of_order }
+    @route.copy_entry(name, record.is_folder)
+  } else {
+    if @is_known_unread { fail Flaw.repeated }
+    @is_known_unread = true
+  }
+
+  @has_missed = proof_only(@has_missed or record.error is not none)
 }
 
 // No link is followed from an anchor, so a folder that's swapped for one can't lead out of the
@@ -271,7 +368,7 @@ fn Walker.read_names(edit self) -> Finding {
 }
 
 fn Walker.list_unopened(edit self) -> Finding {
-  proved require @stage is :listing
+  proved require @stage is :listing_top | :listing
 
   names = list_names(@locate(@route.prefix)) catch reason {
     if not @has_begun() { fail io.error(@top, reason) }
@@ -303,6 +400,7 @@ fn Walker.start_examining(edit self) {
 
 fn Walker.folder_failure(self, reason: FsError) -> Finding {
   if reason is :missing | :not_folder { return :vanished }
+  if @is_known_unread { return :nothing }
   :unread_folder(line.folder_path(@route.prefix), reason)
 }
 
@@ -337,6 +435,7 @@ fn Walker.move_on(edit self) {
 
   @route.turn_to_subfolders(@operations)
   @likely_subfolders = 0
+  @is_known_unread = false
   if @folder.take() is some(folder) and @needs_anchor() {
     @anchors.push(Anchor { folder, prefix_size: @route.prefix.size })
   }

@@ -1,5 +1,6 @@
 import file_details
 import io
+import json
 import system { FakeDisk }
 import unix
 
@@ -10,6 +11,7 @@ fn describe(finding: Finding) -> Text? {
     :entry(path, _) => system.decode_file_name(path)
     :unexamined(path, reason) => "unexamined {path.utf8_lossy()}: {reason.name}"
     :unread_folder(path, reason) => "unread {path.utf8_lossy()}: {reason.name}"
+    :copied(copied) => "copied {copied.record.path().utf8_lossy()}"
     :vanished => "vanished"
     :nothing => none
   }
@@ -96,7 +98,7 @@ fn is_refused(walker: Walker, refused: Refused) -> Bool {
   match walker.stage {
     :opening_top => refused is :top_folder | :every_folder
     :opening => refused is :subfolders | :every_folder
-    :reading | :listing | :examining | :finished => false
+    :listing_top | :checking_top | :copying | :reading | :listing | :examining | :finished => false
   }
 }
 
@@ -242,4 +244,105 @@ test "a folder that became a link is unreadable, unless the link stays in an uno
   })
 
   expect found == ["a", "b", if is_top_refused { "a/y" } else { "unread a: denied" }, "b/y"]
+}
+
+// Makes a line of an inventory from "a/" for a folder, "a/x" for a file, or "!a" for an unread one.
+fn line_of(short: Str) -> Text {
+  if short.strip_prefix("!") is some(unread) {
+    return json.encode(line.UnreadLine { unread, error: "denied" })
+  }
+
+  kind = if short.ends_with("/") { "folder" } else { "file" }
+  json.encode(line.EntryLine { path: short.trim_suffix("/"), kind, size: 1, modified: 0 })
+}
+
+fn walker_after(shorts: Str) -> Walker {
+  io.make_folders("top")
+  Fs.write_file("part", shorts.words().map(short => line_of(short) + "\n").join(""))
+  Walker.new("top", Earlier.open("part"))
+}
+
+// Returns what's found after the lines have been copied.
+fn resume(take walker: Walker) -> List<Text> {
+  var found = List<Text>()
+  while not walker.is_finished() {
+    if describe(walker.step()) is some(text) { found.push(text) }
+    while walker.copy_line() is not none {}
+  }
+
+  found
+}
+
+test "a resumed walk lists what comes later, in the folders that have lines" {
+  add_files(["added", "a/k/y", "a/zz", "a-b/w", "a-b/x", "a-b/y/deep", "b/x", "new/n"])
+  walker = walker_after("a/ a-b/ b/ a/k/ a/z a/k/y a-b/x")
+  in_setup = FileInfo.stat.calls.size
+  expect resume(walker) == ["a-b/y", "a-b/y/deep", "b/x"]
+
+  // It has only read a-b, a-b/y and b, and examined what it listed.
+  expect FileInfo.read_names.calls.size == 3 * 2 and FileInfo.stat.calls.size - in_setup == 3
+}
+
+test "a folder that's still to be walked may have gone, or become a file or a link" {
+  add_files(["b", "d/new"])
+  Fs.write_file("outside/k/secret", "x")
+  file_details.make_symlink("../outside", "top/c")
+  expect resume(walker_after("a/ b/ c/ d/"))
+    == ["vanished", "vanished", "unread c: denied", "d/new"]
+  expect resume(walker_after("c/ c/k/")) == ["unread c: denied", "unread c/k: denied"]
+}
+
+test "an unread folder isn't reported again, and what it gives now is listed" {
+  add_files(["a/x", "a/y", "b/x"])
+  expect resume(walker_after("a/ b/ !a")) == ["a/x", "a/y", "b/x"]
+  expect resume(walker_after("a/ b/ a/x !a")) == ["a/y", "b/x"]
+
+  file_details.chmod("top/a", 0)
+  file_details.chmod("top/b", 0)
+  expect resume(walker_after(each("a/ b/ !a", "a/ b/ !a a/x"))) == ["unread b: denied"]
+}
+
+test "a top that can't be opened is only listed if its turn isn't over" {
+  add_files(["a/x", "a/y", "b"])
+  (lines, expected, listings) = each(("a/", "b a/x a/y", 1), ("a/ b a/x", "a/y", 0))
+  walker = walker_after(lines)
+  for _ in 0..=listings { Disk.open.answer_next(:failed(:denied)) }
+  expect resume(walker).join(" ") == expected and Fs.list.calls.size == listings
+}
+
+test "nothing is copied for a top that can't be read" {
+  walker = walker_after("a/")
+  file_details.chmod("top", 0)
+  expect resume(walker) fails io.Error { reason: :denied, .. }
+  expect Disk.read_at never called
+}
+
+test "a line that the walk couldn't have printed next is refused" {
+  (lines, flaw) = each(
+    ("a a", Flaw.repeated),
+    ("a/ a", Flaw.repeated),
+    ("!. a !.", Flaw.repeated),
+    ("a/ !a a/x !a", Flaw.repeated),
+    ("b a", Flaw.out_of_order),
+    ("a b a", Flaw.out_of_order),
+    ("a/ a/x b", Flaw.out_of_order),
+    ("a/ a/x !.", Flaw.out_of_order),
+    ("a/ a/x !a a/w", Flaw.out_of_order),
+    ("a/ b/ b/x a/x", Flaw.out_of_order),
+    ("a/ b/ !b !a", Flaw.out_of_order),
+    ("a/ a-b/ a/k/ a-b/x a/k/y", Flaw.out_of_order),
+    ("a/x", Flaw.out_of_order),
+    ("!a", Flaw.out_of_order),
+    ("a a/x", Flaw.out_of_order),
+    ("a !a", Flaw.out_of_order),
+    ("a/ a/k/y", Flaw.out_of_order),
+  )
+
+  var refusal: earlier.Refusal? = none
+  _ = resume(walker_after(lines)) catch earlier.Refusal(given) {
+    refusal = given
+    []
+  }
+
+  expect refusal == :bad_line(lines.words().count(), flaw)
 }
