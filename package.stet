@@ -2,7 +2,7 @@ stet 55 sha384:26ddffcae810c9e652173bd82c143449b901fbec22662ef3d37be99e9c436ea6b
 
 // All that this program may access. If its code needs more, stet check says what to add.
 limits src/main.stet
-  may read args, $YIELDWALK_HOME
+  may read args, $YIELDWALK_HOME, /dev/stdout
   may run ionice -p *, ionice -c 2 -n 7 -p *, /proc/self/exe *
   only src/home may use exec.any_program
 

@@ -4,6 +4,7 @@ import ./metronome
 
 pub table Cause  | text: Str {
   working        | "reading folders"
+  copying        | "copying the earlier inventory"
   writing        | "writing the inventory"
   measuring      | "pausing to measure"
   speeding_up    | "waiting, while working up to speed"

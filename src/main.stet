@@ -5,6 +5,7 @@ import io
 import settings
 import sockets
 import ./ceiling { Ceiling }
+import ./earlier { Earlier }
 import ./home
 import ./inventory { Inventory }
 import ./judge { Percent }
@@ -15,11 +16,12 @@ import ./sampler { Sampler }
 import ./survey { Failure, Settings, Survey, TotalCeiling }
 import ./walker { Walker }
 
-// Only the walker and the lookups reach files, and both only read. Starting a program counts as a
-// use.
+// Only the walker and the lookups read files, and nothing writes one. Starting a program counts as
+// a use.
 claim never uses files except [
   Walker.step,
   Lookups.time,
+  Earlier.open,
   priority.lower_disk_priority,
   home.start_again_if_home,
   home.is_real_path_of,
@@ -78,7 +80,7 @@ claim before home.start_again_if_home(folder) {
 }
 
 // The folder that's walked is the one that was named.
-claim before Walker.new(top) {
+claim before Walker.new(top, _) {
   any cli.read<Options>(_, _, _, _, _) returned options { top == options.folder.path() }
 }
 
@@ -103,19 +105,31 @@ data Options {
   max_slowdown: Percent = 20,  // by how many percent it may slow the reference lookups
   deadline: Deadline?,  // how long it should take, such as 20m. The limits above come first
   reference: cli.File?,  // a file on the disk to protect, in place of one that the walk finds
+  resume: cli.File?,  // what an earlier walk of FOLDER printed, to copy and then go on from
   progress_every: Duration = 5s,  // the least time between two lines of progress
 }
 
-Options is cli.Cli { folder as "FOLDER" }
+Options is cli.Cli { folder as "FOLDER", resume as "--resume FILE" }
 
-fn print_account(survey: Survey, deadline: Deadline?) {
-  io.print_error(report.outcome(survey.inventory, survey.account.elapsed(), survey.is_finished()))
-  if survey.is_finished() and deadline is some(allowed) {
+fn print_account(survey: Survey, options: Options) {
+  io.print_error(
+    report.outcome(
+      survey.inventory,
+      survey.account.elapsed(),
+      survey.is_finished(),
+      is_resumed: options.resume is not none,
+    )
+  )
+  if survey.is_finished() and options.deadline is some(allowed) {
     io.print_error(report.against_deadline(allowed, survey.account.elapsed()))
   }
 
   io.print_error(report.delays(survey.account))
   if report.caveat(survey.reach) is some(caveat) { io.print_error(caveat) }
+}
+
+fn open_earlier(file: cli.File?) -> Earlier? {
+  Earlier.open(try file?.path()) catch refusal { fail Failure.cannot_resume(refusal) }
 }
 
 fn run(options: Options, home_folder: Path?) -> u8 {
@@ -127,14 +141,16 @@ fn run(options: Options, home_folder: Path?) -> u8 {
   }
 
   priority.lower()
-  var survey = Survey.new(Settings {
+  asked = Settings {
     folder: options.folder.path(),
     ceiling: options.ceiling,
     max_slowdown: options.max_slowdown,
     deadline: options.deadline,
     progress_every: options.progress_every,
     has_named_reference: options.reference is not none,
-  })
+  }
+
+  var survey = Survey.new(asked, open_earlier(options.resume))
 
   // Files that are kept in a list are granted as `args`, which leaves out any place that the
   // sandbox may not read. Granted on its own, as `$1`, such a folder would stop the program before
@@ -142,7 +158,7 @@ fn run(options: Options, home_folder: Path?) -> u8 {
   places = [options.folder, options.reference else options.folder]
   top = home_folder else places[0].path()
   survey.run(grants.readable(top), grants.readable(places[1].path()))
-  print_account(survey, options.deadline)
+  print_account(survey, options)
   if survey.is_complete() { 0 } else { 1 }
 }
 

@@ -3,7 +3,10 @@ import exec { Script }
 import file_details
 import sim
 import tasks
-import server/scenarios { CommandResult, main_host, run_command, start_command }
+import unix
+import server/scenarios {
+  CommandResult, main_host, read_file, run_command, start_command, write_file,
+}
 import ./fake_server { FakeLookups, FakeServer, Server, busiest_second }
 import ./lookups { Lookup }
 
@@ -252,7 +255,7 @@ test "when it's stopped, it hands over what it has, and says that it's incomplet
 
     listed = process.stdout().lines().size
     expect process.stderr().contains("INCOMPLETE: listed {listed} entries")
-    expect process.stderr().contains("It was stopped early.")
+    expect process.stderr().contains("It was stopped early. --resume can go on with it.")
     expect not process.stderr().contains("met its deadline")
   })
 }
@@ -295,5 +298,129 @@ test "if it can't measure, it doesn't walk on blind" {
       exit_code: 3,
       stderr: "yieldwalk: the inventory is incomplete: a lookup got no answer\n",
     }
+  })
+}
+
+fn folder_line(path: Str) -> Text {
+  `{"path":"` + path + `","kind":"folder","size":4096,"modified":1700000000}` + "\n"
+}
+
+fn file_line(path: Str, size: Int = 1) -> Text {
+  `{"path":"` + path + `","kind":"file","size":` + "{size}" + `,"modified":1700000000}` + "\n"
+}
+
+// Makes these files, and resumes a walk of the folder "tree".
+fn resume_with(files: Str, earlier: Str) -> CommandResult {
+  for path in files.words() { write_file("tree/{path}", "x") }
+  write_file("part.jsonl", earlier)
+  result = run_command("tree --resume part.jsonl")
+  expect read_file("part.jsonl") == earlier
+  result
+}
+
+test "the earlier lines stand, a torn one is dropped, and nothing before the last is added" {
+  whole = folder_line("a")
+    + folder_line("a-b")
+    + file_line("gone")
+    + file_line("menu", 99)
+    + folder_line("a/k")
+    + file_line("a/z")
+    + file_line("a/k/y")
+    + file_line("a-b/x")
+  with_tool(() => {
+    files = "menu added a/z a/zz a/k/y a-b/w a-b/x new/n"
+    result = resume_with(files, whole + `{"path":"a-b/y","kind":"fi`)
+    expect result.exit_code == 0 and result.stdout == whole
+    expect result.stderr.starts_with(
+      "Complete: listed 8 entries in 0.4s. 8 came from the earlier inventory.\n"
+    )
+  })
+}
+
+test "what the earlier walk couldn't read is named again, and keeps it from being complete" {
+  (missed, path, listed) = each(
+    (`{"unread":"a","error":"denied"}`, "a", 3),
+    (`{"path":"a/secret","error":"denied"}`, "a/secret", 4),
+  )
+
+  earlier = folder_line("a") + folder_line("b") + missed + "\n" + file_line("b/x")
+  with_tool(() => {
+    result = resume_with("a/secret b/x", earlier)
+    expect result.exit_code == 1 and result.stdout == earlier
+    expect result.stderr.lines()[..2] == [
+      "yieldwalk: can't read \"{path}\": access is denied",
+      "INCOMPLETE: listed {listed} entries in 0.4s. {listed} came from the earlier inventory. 1 couldn't be read.",
+    ]
+  })
+}
+
+test "it stops at a line that's out of order, having printed those before it" {
+  good = folder_line("a") + file_line("a/x")
+  with_tool(
+    () => expect resume_with("a/x b", good + file_line("b")) == CommandResult {
+      exit_code: 2,
+      stdout: good,
+      stderr: "yieldwalk: can't resume: line 3 is out of order, or its folder has no earlier line\n",
+    }
+  )
+}
+
+test "a line can't lead it out of the folder" {
+  earlier = folder_line("a") + folder_line("a/..") + folder_line("a/../..")
+  with_tool(
+    () => expect resume_with("a/x", earlier) == CommandResult {
+      exit_code: 2,
+      stdout: folder_line("a"),
+      stderr: "yieldwalk: can't resume: line 2 has a path with an empty, . or .. part\n",
+    }
+  )
+}
+
+test "it can't resume without a regular file" {
+  (file, reason) =
+    each(("part.jsonl", "no such file"), ("top", "a folder"), ("/dev/null", "a device"))
+  with_tool(() => {
+    result = run_command("top --resume {file}")
+    expect result.exit_code == 2 and result.stdout == ""
+    expect result.stderr.starts_with("yieldwalk: can't resume: ") and result.stderr.contains(reason)
+  })
+}
+
+test "an empty file gives a fresh walk" {
+  with_tool(() => {
+    result = resume_with("a/x b", "")
+    expect result.exit_code == 0 and result.stdout == run_command("tree").stdout
+    expect result.stderr.contains("listed 3 entries in 0.4s. 0 came from the earlier inventory.")
+  })
+}
+
+test "a walk that's stopped again and again ends with the inventory of an unbroken one" {
+  signal: unix.SignalKind = each(:term, :kill)
+  with_tool(() => {
+    add_files(1000)
+    var printed = ""
+    for _ in 0..3 {
+      write_file("part.jsonl", printed)
+      process = start_command("top --resume part.jsonl")
+      _ = tasks.sleep(1800ms)
+      process.signal(signal)
+      expect process.wait_for_exit(1s) != 0 and process.stdout().size > printed.size
+      printed = process.stdout()
+    }
+
+    write_file("part.jsonl", printed)
+    result = run_command("top --resume part.jsonl")
+    expect result.exit_code == 0 and result.stdout == run_command("top").stdout
+  })
+}
+
+test "whatever fails in a resumed walk, only a whole inventory is called complete" {
+  with_tool(() => {
+    whole = run_command("top").stdout
+    write_file("part.jsonl", whole[..whole.size - 5])
+    result = simulate(() => run_command("top --resume part.jsonl"))
+    lines = result.stdout.lines()
+    expect Set.of(lines).size == lines.size
+    if result.exit_code == 0 or result.stderr.contains("Complete") { expect result.stdout == whole }
   })
 }

@@ -43,15 +43,27 @@ pub fn progress(at: Progress, now: Moment) -> Text {
     + "{lookups} {sign}{at.slowdown}%, {at.verdict.text}; pace {at.rate.with_commas()}/s"
 }
 
-pub fn outcome(inventory: Inventory, elapsed: Duration, is_finished: Bool) -> Text {
+pub fn outcome(
+  inventory: Inventory,
+  elapsed: Duration,
+  is_finished: Bool,
+  is_resumed: Bool,
+) -> Text {
   claim result.starts_with("Complete") == (is_finished and inventory.unreadable == 0)
 
   state = if is_finished and inventory.unreadable == 0 { "Complete" } else { "INCOMPLETE" }
   var text =
     "{state}: listed {inventory.listed.with_noun("entry", "entries")} in {time_text(elapsed)}."
-  if not is_finished { text.add(" It was stopped early.") }
+  if is_resumed {
+    text.add(" {inventory.copied.with_commas()} came from the earlier inventory.")
+  }
+
   if inventory.unreadable > 0 { text.add(" {inventory.unreadable} couldn't be read.") }
   if inventory.vanished > 0 { text.add(" {inventory.vanished} vanished during the walk.") }
+  if not is_finished {
+    text.add(" It was stopped early. --resume can go on with it.")
+  }
+
   text
 }
 

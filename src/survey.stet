@@ -4,7 +4,7 @@ import io
 import tasks
 import ./account { Account }
 import ./ceiling { Ceiling, PerSecond }
-import ./earlier { Refusal }
+import ./earlier { Earlier, Refusal }
 import ./forecast { Forecast }
 import ./inventory { Inventory }
 import ./judge { Judge, Percent, Trial }
@@ -89,14 +89,14 @@ fn split_ceiling(total: TotalCeiling) -> (PerSecond, PerSecond) {
   (total - for_lookups, for_lookups)
 }
 
-pub fn Survey.new(settings: Settings) -> Survey {
+pub fn Survey.new(settings: Settings, take earlier: Earlier? = none) -> Survey {
   claim result.has_limits(settings.ceiling, settings.max_slowdown)
 
   (for_walk, for_lookups) = split_ceiling(settings.ceiling)
   Survey {
     inventory: Inventory.new(),
     account: Account.new(Clock.monotonic()),
-    walker: Walker.new(settings.folder),
+    walker: Walker.new(settings.folder, earlier),
     ceiling: Ceiling.new(for_walk),
     pace: Pace.new(for_walk),
     judge: Judge.new(settings.max_slowdown),
@@ -368,8 +368,10 @@ fn Survey.stretch(edit self, top: grants.Readable, named: grants.Readable) -> (T
   @sampler = sampler
   @reach = timing.reach
   @account.charge(:measuring, Clock.monotonic())
+
+  // The lines before a bad one are still printed.
+  if failure is none | some(:cannot_resume(_)) { @write_inventory() }
   if failure is some(e) { fail e }
-  @write_inventory()
   (timing, (operations * 1000).ceil_div(length.ms()))
 }
 
@@ -416,6 +418,7 @@ fn Survey.try_step(edit self) -> Bool {
     Walker.step.calls.size == if result { 1 } else { 0 }
   }
 
+  is_copying = @walker.is_copying()
   outcome = @ceiling.run(() => @walker.step()) catch e {
     match e {
       io.Error(cause) => fail Failure.cannot_start(cause)
@@ -426,8 +429,16 @@ fn Survey.try_step(edit self) -> Bool {
   finding = outcome else return false
   @inventory.add(finding)
   @reference.consider(finding)
-  @account.charge(:working, Clock.monotonic())
+  if is_copying { @copy_lines() }
+  @account.charge(if is_copying { :copying } else { :working }, Clock.monotonic())
   true
+}
+
+fn Survey.copy_lines(edit self) {
+  loop {
+    next = @walker.copy_line() catch refusal { fail Failure.cannot_resume(refusal) }
+    @inventory.add(next else return)
+  }
 }
 
 fn Survey.write_inventory(edit self) {
