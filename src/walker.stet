@@ -37,6 +37,7 @@ type Stage =
   | listing_top
   | checking_top  // in place of listing it, in a resumed walk
   | copying
+  | anchoring  // opening a folder on the way to the current one
   | opening
   | reading
   | listing
@@ -115,7 +116,13 @@ pub fn Walker.step(edit self) -> Finding {
   // Each call is about the place that the route has come to, in a way that can't leave the tree.
   spec prefix = old @route.prefix
   spec next_path = prefix + ((old @route.names).last() else [])
-  claim before Disk.open(at, _, _) { (old self).leads_to(at, prefix) }
+  spec to_open = if old @stage is :anchoring {
+    prefix[..(old self).missing_anchor() else 0]
+  } else {
+    prefix
+  }
+
+  claim before Disk.open(at, _, _) { (old self).leads_to(at, to_open) }
   claim before Fs.list(at) { (old self).leads_to(at, prefix) }
   claim before FileInfo.stat(at, _) { (old self).leads_to(at, next_path) }
   claim before FileInfo.read_names(folder, _) {
@@ -124,7 +131,7 @@ pub fn Walker.step(edit self) -> Finding {
 
   claim @opened == old @opened
     or any Disk.open(_, _, _) returned :ok(folder) {
-      @opened == old @opened + [Opened { id: folder.id(), prefix }]
+      @opened == old @opened + [Opened { id: folder.id(), prefix: to_open }]
     }
 
   claim @top == old @top
@@ -178,6 +185,7 @@ pub fn Walker.step(edit self) -> Finding {
     :opening_top => @open_top()
     :checking_top => @check_top()
     :copying => @read_earlier()
+    :anchoring => @open_anchor()
     :opening => @open_subfolder()
     :reading => @read_names()
     :listing_top | :listing => @list_unopened()
@@ -263,7 +271,7 @@ fn Walker.read_earlier(edit self) -> Finding {
   source.read_piece()
   if source.is_at_end {
     @earlier = none
-    @stage = if @folder is none { :opening } else { :reading }
+    @stage = if @folder is none { @first_stage() } else { :reading }
   }
 
   :nothing
@@ -308,7 +316,7 @@ fn Walker.follow(edit self, record: Record) {
 // No link is followed from an anchor, so a folder that's swapped for one can't lead out of the
 // tree. If the top wasn't opened there may be no anchor, and `inside` keeps the path in the tree.
 fn Walker.locate(self, path: [u8]) -> At {
-  proved require @route.prefix.is_prefix_of(path)
+  proved require every anchor in @anchors { @route.prefix[..anchor.prefix_size].is_prefix_of(path) }
   claim @leads_to(result, path)
 
   if @anchors.last() is some(anchor) { return anchor.folder.below(path[anchor.prefix_size..]) }
@@ -320,6 +328,41 @@ fn Walker.locate(self, path: [u8]) -> At {
 // A slash at the end asks for a folder. So does "/.", and Stet refuses a slash after that.
 fn as_folder(path: Path) -> Path {
   if path.display().ends_with("/.") { path } else { "{path}/" }
+}
+
+// How a folder's turn begins.
+fn Walker.first_stage(self) -> Stage {
+  if @missing_anchor() is none { :opening } else { :anchoring }
+}
+
+// A resumed walk hasn't opened the folders above the current one. This is the size of the prefix of
+// the first that should have been an anchor.
+fn Walker.missing_anchor(self) -> Size? {
+  least = (@anchors.last()?.prefix_size else 0) + anchor_spacing
+  if least >= @route.prefix.size { return none }
+  least + try @route.prefix[least - 1..@route.prefix.size - 1].find('/')
+}
+
+fn Walker.open_anchor(edit self) -> Finding {
+  proved require @stage is :anchoring
+
+  prefix_size = @missing_anchor() else panic("that's why it's anchoring")
+  match Disk.open(@locate(@route.prefix[..prefix_size]), :read, :default) {
+    :ok(folder) => {
+      @opened =
+        proof_only(@opened + [Opened { id: folder.id(), prefix: @route.prefix[..prefix_size] }])
+      @anchors.push(Anchor { folder, prefix_size })
+      @stage = @first_stage()
+    }
+    :failed(:missing | :not_folder) => {
+      @start_examining()
+      return :vanished
+    }
+    // The current folder may still be in reach, and is reported if it isn't.
+    :failed(_) => @stage = :opening
+  }
+
+  :nothing
 }
 
 fn Walker.open_subfolder(edit self) -> Finding {
@@ -445,7 +488,7 @@ fn Walker.move_on(edit self) {
 
     if @route.enter_subfolder() {
       @folders_entered += 1
-      @stage = :opening
+      @stage = @first_stage()
       return
     }
 
@@ -474,7 +517,9 @@ pub fn Walker.operations_left(self) -> F64 {
   })
 
   // Nothing is known yet of a folder that has given no names, so it counts as still waiting.
-  if @stage is :opening | :reading | :listing and @route.names.is_empty() and branches.size > 1 {
+  if @stage is :anchoring | :opening | :reading | :listing
+      and @route.names.is_empty()
+      and branches.size > 1 {
     branches.truncate(branches.size - 1)
     edit parent = branches[branches.size - 1]
     parent.entered -= 1

@@ -98,7 +98,8 @@ fn is_refused(walker: Walker, refused: Refused) -> Bool {
   match walker.stage {
     :opening_top => refused is :top_folder | :every_folder
     :opening => refused is :subfolders | :every_folder
-    :listing_top | :checking_top | :copying | :reading | :listing | :examining | :finished => false
+    :listing_top | :checking_top | :copying | :anchoring | :reading | :listing | :examining
+      | :finished => false
   }
 }
 
