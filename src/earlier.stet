@@ -63,6 +63,9 @@ pub fn Earlier.read_piece(edit self) {
   @is_at_end = size == 0
 }
 
+// That includes the one that finds the end.
+pub fn Earlier.reads_left(self) -> Int { max(@size - @offset, 0).ceil_div(piece_size) + 1 }
+
 // Returns none if no whole line has been read. `prefix` is that of the last line's folder.
 pub fn Earlier.next_line(edit self, prefix: [u8]) -> Copied? {
   (bytes, rest) = @held[@taken..].cut('\n')

@@ -7,7 +7,8 @@ import ./lookups { Lookup, Lookups, Reach }
 
 const calm_nanos = 1_000_000
 
-// What the server saw at one lookup. `examined` counts the walker's entries so far.
+// What the server saw at one lookup. `examined` counts the walker's entries so far, and its reads
+// of an earlier inventory.
 pub data Reading { at: Duration, examined: Int, target: Text }
 
 // Uneven slowness, which pays no heed to whether the walker is working.
@@ -66,7 +67,7 @@ pub FakeServer is Server {
     started = @started else now
     @started = started
     at = now - started
-    examined = FileInfo.stat.calls.size
+    examined = FileInfo.stat.calls.size + Disk.read_at.calls.size
     slowdown = @slowdown_at(at, examined)
     @readings.push(Reading { at, examined, target })
     is_lost = at >= (@loses_reference_at else forever) and target == @readings[0].target
@@ -175,5 +176,31 @@ pub AnyName is FileInfo {
       changed: time,
       accessed: time,
     })
+  }
+}
+
+// Takes 20 ms to examine an entry, while reading a file takes no time.
+pub data ColdDisk {}
+
+pub ColdDisk is FileInfo {
+  forward stat_of,
+    id_of,
+    open_parent,
+    read_folder,
+    read_names,
+    read_link_in,
+    disk_space,
+    get_attribute,
+    read_attributes,
+    check_access,
+    has_writer_in,
+    real_path_of,
+    take_cause,
+    forget_causes,
+    are_new_files_private
+
+  fn stat(self, at: At, follow: Bool) -> FileInfo.stat {
+    Timer.block_core(20ms)
+    FileInfo.stat(at, follow)
   }
 }

@@ -40,8 +40,9 @@ data Mark { at: MonotonicTime, operations: Int }
 
 pub type Forecast { marks: Deque<Mark> }
 
-pub fn Forecast.new(now: MonotonicTime) -> Forecast {
-  Forecast { marks: Deque.of([Mark { at: now, operations: 0 }]) }
+// The `done` operations that came before now don't count toward the speed.
+pub fn Forecast.new(now: MonotonicTime, done: Int = 0) -> Forecast {
+  Forecast { marks: Deque.of([Mark { at: now, operations: done }]) }
 }
 
 // Called after each round. Returns the time left, or none if no end is in sight at this speed.

@@ -85,10 +85,14 @@ fn added_paths(earlier: [line.Record], now: [line.Record]) -> List<List<u8>> {
   added
 }
 
+// Small trees keep the model quick.
+type Names = List<Name> where it.size <= 4
+type Folders = List<Names> where it.size <= 5
+
 test "in a changed tree, the earlier lines stand, and just the later entries are added" (
-  kept: List<List<Name>>,
-  removed: List<List<Name>>,
-  made: List<List<Name>>,
+  kept: Folders,
+  removed: Folders,
+  made: Folders,
   cut: u16,
 ) {
   set_time_limit(120s)

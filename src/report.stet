@@ -24,16 +24,19 @@ pub data Progress {
   verdict: Verdict,
   slowdown: Int,
   reach: Reach,
-  time_left: Duration?,
+  time_left: Duration?,  // while it's copying, just for that
+  is_copying: Bool,
   is_behind: Bool,
 }
 
 pub fn progress(at: Progress, now: Moment) -> Text {
-  estimate = if at.time_left is some(left) {
-    finish = Moment.from_seconds((now + left).seconds())
-    "about {time_text(left)} left, until {time.time_of_day(finish)} UTC"
-  } else {
-    "no end in sight"
+  estimate = match at.time_left {
+    some(left) if at.is_copying => "about {time_text(left)} more to copy, and then the walk"
+    some(left) => {
+      finish = Moment.from_seconds((now + left).seconds())
+      "about {time_text(left)} left, until {time.time_of_day(finish)} UTC"
+    }
+    none => "no end in sight"
   }
 
   warning = if at.is_behind { ", past the deadline" } else { "" }

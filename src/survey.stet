@@ -232,6 +232,7 @@ fn Survey.learn_from(edit self, trial: Trial, achieved: Size) {
     slowdown: trial.slowdown(),
     reach: trial.working.reach,
     time_left,
+    is_copying: @walker.is_copying(),
     is_behind,
   })
 }
@@ -396,6 +397,7 @@ fn Survey.work(edit self, from: MonotonicTime, until: MonotonicTime) -> Size {
     now = Clock.monotonic()
     if now >= until { break }
 
+    was_copying = @walker.is_copying()
     due = max(metronome.next_beat(), @ceiling.opens_at())
     if now < due {
       planned = min(due, until)
@@ -404,11 +406,20 @@ fn Survey.work(edit self, from: MonotonicTime, until: MonotonicTime) -> Size {
     } else if @try_step() {
       metronome.beat(now)
       operations += 1
+      if was_copying and not @walker.is_copying() { @restart_forecast(from) }
       if @inventory.should_write() { @write_inventory() }
     }
   }
 
   operations
+}
+
+// The speed of copying says nothing of the walk's. The copying took this stretch so far, which
+// began at `from`, so its share of the next pause is left out too.
+fn Survey.restart_forecast(edit self, from: MonotonicTime) {
+  now = Clock.monotonic()
+  @forecast =
+    Forecast.new(now + (now - from) * lookups_per_pause / lookups_per_stretch, @walker.operations)
 }
 
 // Does one operation, unless the ceiling forbids it.

@@ -1,12 +1,14 @@
 // These tests walk one huge folder on a model of a server, in simulated time.
 import file_details
+import json
 import sim
 import system { FakeDisk, FakeStdout, FileTime }
 import tasks
-import unix { Entry }
+import unix { Entry, FakeStderr }
 import ./account { Cause }
+import ./line
 import ./fake_server {
-  AnyName, FakeLookups, FakeServer, Noise, Server, busiest_second, rate_between,
+  AnyName, ColdDisk, FakeLookups, FakeServer, Noise, Server, busiest_second, rate_between,
 }
 
 with Fs, Disk, FileInfo, FileControl = FakeDisk.new(),
@@ -202,4 +204,67 @@ test "however uneven a slowness that isn't its own, it keeps half its speed, and
   // At its ceiling it would reach 170 a second, for three quarters of the time.
   expect survey.inventory.listed * 2 >= 170 * 450
   expect survey.account.spent(:own_slowdown) < 2m
+}
+
+// The top has these folders, with 100 files each, and the last three are still to be walked. Its
+// lines are padded, so that a few of them take this many reads.
+fn earlier_of(folders: Int, reads: Int) -> Earlier {
+  var entries = List.filled_by(folders, folder => (folder.zero_pad(2), "folder"))
+  for folder in 0..folders {
+    for file in 0..100 {
+      path = "{folder.zero_pad(2)}/{file.zero_pad(2)}"
+      if folder < folders - 3 { entries.push((path, "file")) }
+      if folder >= folders - 4 { Fs.write_file("top/{path}", "") }
+    }
+  }
+
+  Fs.write_file(
+    "part",
+    entries
+      .map(((path, kind)) => {
+        text = json.encode(line.EntryLine { path, kind, size: 0, modified: 0 })
+        text.pad_end((reads << 16) / entries.size) + "\n"
+      })
+      .join(""),
+  )
+
+  Earlier.open("part")
+}
+
+fn resumed_survey(take earlier: Earlier, settings: Settings) -> Survey {
+  sim.set_max_delay(0ms)
+  var survey = Survey.new(settings, earlier)
+  survey.run(grants.readable("top"), grants.readable("named"))
+  expect survey.is_complete() and survey.inventory.listed == survey.inventory.copied + 300
+  survey
+}
+
+test "copying is under the ceiling too" {
+  _ = resumed_survey(earlier_of(5, reads: 60), Settings { ..usual, ceiling: 20 })
+  expect Disk.read_at.calls.size > 60 and busiest_second(Server.readings) <= 20
+}
+
+test "copying slows down if it harms the server, whatever the deadline" {
+  Server.doubling_rate = 400  // So its limit is reached at 80 operations a second.
+  _ = resumed_survey(earlier_of(5, reads: 440), Settings { ..usual, deadline: 1s })
+  still_copying = Server.readings.filter(reading => reading.examined < 440)
+  expect rate_between(still_copying, 3700ms, 4700ms) <= 60
+}
+
+fn seconds_in(text: Str) -> F64 { text.trim_suffix("s").to_float() else panic("it's a time") }
+
+test "the estimate is for what's left, however quick the copying was" with Stderr = FakeStderr {} {
+  reads = each(2, 130, 230, 300)  // The first stretch has room for 240.
+  earlier = earlier_of(13, reads)
+  settings = Settings { ..usual, progress_every: 0s, deadline: 20s }
+  survey = with FileInfo = ColdDisk {} { resumed_survey(earlier, settings) }
+  lines = Stderr.write.calls.map(call => call.args.bytes.utf8_lossy())
+  expect lines.size >= 4 and not lines.any(text => text.contains("past the deadline"))
+  expect lines[0].contains("more to copy, and then the walk") == (reads > 240)
+
+  for text in lines[if reads > 240 { 1 } else { 0 }..] {
+    [at, _, _, "about", estimate, "left,", ..] = text.words().list() else panic("it has none")
+    left = survey.account.elapsed().float_seconds() - seconds_in(at.trim_suffix(":"))
+    expect left * 0.8 - 0.5 <= seconds_in(estimate) <= left * 1.2 + 0.5
+  }
 }

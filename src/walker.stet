@@ -23,6 +23,9 @@ import ./route { Route, Sighting }
 // becomes one, and a tree of any depth needs only a few open folders.
 const anchor_spacing = 2048
 
+// Most folders take one operation to open, one to read, and one to find that there's no more.
+const operations_per_folder = 3
+
 // Paths are relative to the top folder, and needn't be UTF-8.
 pub type Finding =
   | entry(path: List<u8>, Metadata)
@@ -60,7 +63,8 @@ pub type Walker {
   folder: OpenFile? = none,
   anchors: List<Anchor> = [],
   folders_entered: Int = 0,
-  likely_subfolders: Int = 0,     // as the current folder's listing says, for the estimate
+  spared: Int = 0,  // about how many operations the copied lines took the earlier walk
+  likely_subfolders: Int = 0,  // as the current folder's listing says, for the estimate
   is_known_unread: Bool = false,  // the earlier inventory says so of the current folder
   opened: ProofOnly<List<Opened>> = proof_only([]),
 }
@@ -295,6 +299,7 @@ fn Walker.follow(edit self, record: Record) {
   proved require @stage is :copying
 
   while @route.prefix != record.prefix {
+    @spared += operations_per_folder
     @start_examining()
     @move_on()
     if @is_finished() { fail Flaw.out_of_order }
@@ -305,6 +310,7 @@ fn Walker.follow(edit self, record: Record) {
     if name == @route.last_copied { fail Flaw.repeated }
     if name < @route.last_copied { fail Flaw.out_of_order }
     @route.copy_entry(name, record.is_folder)
+    @spared += 1
   } else {
     if @is_known_unread { fail Flaw.repeated }
     @is_known_unread = true
@@ -476,7 +482,7 @@ fn Walker.move_on(edit self) {
   claim @route.history == old @route.history
     or @route.is_reading and @route.history == (old @route.history).after_entering(@route.prefix)
 
-  @route.turn_to_subfolders(@operations)
+  @route.turn_to_subfolders(@operations + @spared)
   @likely_subfolders = 0
   @is_known_unread = false
   if @folder.take() is some(folder) and @needs_anchor() {
@@ -504,15 +510,18 @@ fn Walker.needs_anchor(self) -> Bool {
   @route.prefix.size - anchor.prefix_size >= anchor_spacing
 }
 
-// A guess, since folders that haven't been opened may hold anything.
+// A guess, since folders that haven't been opened may hold anything. While it's copying, it can't
+// tell what will be left to walk, so this is only for the copying.
 pub fn Walker.operations_left(self) -> F64 {
+  if @earlier is some(source) { return F64(source.reads_left()) }
+
   var branches = @route.levels.map(level => if level.entered == 0 {
     Branch { entered: 0, waiting: max(@likely_subfolders, level.subfolders.size), spent: 0 }
   } else {
     Branch {
       entered: level.entered,
       waiting: level.subfolders.size,
-      spent: @operations - level.examined_at,
+      spent: @operations + @spared - level.examined_at,
     }
   })
 
