@@ -50,7 +50,9 @@ pub fn Earlier.open(path: Path) -> Earlier {
 
 // Reads the next piece. Call it once `next_line` has no more.
 pub fn Earlier.read_piece(edit self) {
-  var piece = List.filled(piece_size, u8(0))
+  // If it asked for more than there is, Stet would read a second time. The file may have grown.
+  wanted = if @offset < @size { min(@size - @offset, piece_size) } else { piece_size }
+  var piece = List.filled(wanted, u8(0))
   size = match Disk.read_at(@file.handle, @offset, edit piece) {
     :ok(count) => count
     :failed(reason) => fail Refusal.unreadable(@file.error(reason))
