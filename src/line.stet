@@ -20,7 +20,7 @@ pub data Record {
   name: Part?,       // none if it says that the folder itself is unread
   is_folder: Bool = false,
   error: FsError? = none,
-}
+} where name is not none or error is not none
 
 pub fn Record.path(self) -> List<u8> {
   if @name is some(name) { concat([@prefix, name]) } else { folder_path(@prefix) }

@@ -84,7 +84,14 @@ claim before Walker.new(top, _) {
   any cli.read<Options>(_, _, _, _, _) returned options { top == options.folder.path() }
 }
 
-// So is any home folder that the lookups are given in its place, whoever set the variable.
+// The earlier inventory is the one that was named, and is only opened once.
+claim before Earlier.open(path) {
+  not Earlier.open called and any cli.read<Options>(_, _, _, _, _) returned options {
+    options.resume is some(file) and path == file.path()
+  }
+}
+
+// Any home folder that the lookups are given is the named one, whoever set the variable.
 claim before run(options, home_folder) {
   if home_folder is some(granted) {
     any io.real_path(path) returned real_path {

@@ -33,13 +33,15 @@ pub spec data History {
   gone: List<List<u8>> = [],       // those that were missing when they were examined
   listed: List<List<u8>> = [],     // those that weren't
   folders: List<List<u8>> = [],    // those that were folders
+  copied: List<List<u8>> = [],     // those that the earlier inventory gave, in place of the system
 }
 
 pub type Route {
   // The current folder's path and a slash, or nothing for the top.
   pub readonly prefix: List<u8> = [],
   pub readonly names: List<Name> = [],  // those still to examine, with the next one last
-  // The last name that was copied in the current folder, or nothing. Only later ones are examined.
+  // The last name that was copied in the folder that's being read, if any. It only takes later
+  // ones.
   pub readonly last_copied: List<u8> = [],
   pub readonly levels: List<Level> = [Level { prefix_size: 0, prefix: proof_only([]) }],
   pub readonly is_reading: ProofOnly<Bool> = proof_only(true),  // more names may come
@@ -50,7 +52,7 @@ pub type Route {
   // The levels lead from the top to the current folder.
   claim @history.entered.has([]) and @history.entered.has(@prefix) and is_prefix(@prefix)
   claim if @levels.last() is some(level) {
-    level.prefix == @prefix and (level.subfolders.is_empty() or not @is_reading)
+    level.prefix == @prefix
   } else {
     not @is_reading and @names.is_empty()
   }
@@ -71,11 +73,15 @@ pub type Route {
     }
   }
   claim every path in @history.listed {
-    @history.entered.has(prefix_of(path)) and not (@is_reading and prefix_of(path) == @prefix)
+    @history.entered.has(prefix_of(path))
+      and if @is_reading and prefix_of(path) == @prefix { path[@prefix.size..] <= @last_copied }
   }
   claim every prefix in @history.entered {
     prefix.is_empty() or @history.listed.has(prefix[..prefix.size - 1])
   }
+
+  // A name is only passed over for an entry that was copied, so a fresh walk passes over none.
+  claim @last_copied.is_empty() or @is_reading and @history.copied.last() == @prefix + @last_copied
 
   // Each name and each folder has been visited, or is still to be.
   claim every path in @history.given {
@@ -119,15 +125,21 @@ pub fn Route.add_names(edit self, take names: List<List<u8>>) {
   claim @is_reading and @prefix == old @prefix and @levels == old @levels
   claim @history == History { ..old @history, given: @history.given }
   claim (old @history).given.is_prefix_of(@history.given)
-  claim every name in old names { @history.given.has(@prefix + name) }
+  claim @last_copied == old @last_copied
+  claim every name in old names { @history.given.has(@prefix + name) or @is_passed_over(name) }
 
   for name in take names {
-    if name > @last_copied { @add_name(name) }
+    if not @is_passed_over(name) { @add_name(name) }
   }
 }
 
+// Whether the name's place in the order isn't after the earlier inventory's last line.
+pub fn Route.is_passed_over(self, name: [u8]) -> Bool {
+  not @last_copied.is_empty() and name <= @last_copied
+}
+
 fn Route.add_name(edit self, take name: Name) {
-  proved require @is_reading
+  proved require @is_reading and not @is_passed_over(name)
 
   proof splits_back(@prefix, name)
   @history = proof_only(History { ..@history, given: @history.given + [@prefix + name] })
@@ -143,6 +155,7 @@ pub fn Route.copy_entry(edit self, name: Part, is_folder: Bool) {
     History {
       ..@history.after_seeing(@prefix + name, if is_folder { :folder } else { :other }),
       given: @history.given + [@prefix + name],
+      copied: @history.copied + [@prefix + name],
     }
   )
 
@@ -156,6 +169,7 @@ pub fn Route.end_names(edit self) {
 
   put_in_order(edit @names)
   @names.reverse()
+  @last_copied.clear()
   @is_reading = proof_only(false)
 }
 
@@ -207,7 +221,6 @@ pub fn Route.enter_subfolder(edit self) -> Bool {
   level.entered += 1
   @prefix.extend(name)
   @prefix.push('/')
-  @last_copied.clear()
   @levels.push(Level { prefix_size: @prefix.size, prefix: proof_only(@prefix) })
   @history = proof_only(@history.after_entering(@prefix))
   @is_reading = proof_only(true)

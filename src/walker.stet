@@ -74,6 +74,8 @@ pub type Walker {
   claim @has_anchors_on_route()
   claim @route.is_reading == (@stage is not :examining | :finished)
   claim @route.is_finished() == (@stage is :finished)
+  claim if @stage is :opening_top | :checking_top | :copying { @route.names.is_empty() }
+  claim if @is_known_unread { @has_missed }
 
 spec fn Walker.has_anchors_on_route(self) -> Bool {
   every anchor in @anchors {
@@ -116,12 +118,13 @@ pub fn Walker.step(edit self) -> Finding {
   ]
   claim before Disk.open(_, mode, _) { mode is :read }
   claim before FileInfo.stat(_, follow) { not follow }
+  claim before Disk.read_at(_, _, into) { into.size <= 64 << 10 }
 
   // Each call is about the place that the route has come to, in a way that can't leave the tree.
   spec prefix = old @route.prefix
   spec next_path = prefix + ((old @route.names).last() else [])
   spec to_open = if old @stage is :anchoring {
-    prefix[..(old self).missing_anchor() else 0]
+    prefix[..missing_anchor(old @anchors, prefix) else 0]
   } else {
     prefix
   }
@@ -138,7 +141,7 @@ pub fn Walker.step(edit self) -> Finding {
       @opened == old @opened + [Opened { id: folder.id(), prefix: to_open }]
     }
 
-  claim @top == old @top
+  claim @top == old @top and @route.history.copied == (old @route).history.copied
   claim if succeeds {
     every path in paths_in(result) { path == next_path }
   }
@@ -154,7 +157,9 @@ pub fn Walker.step(edit self) -> Finding {
   claim before.given.is_prefix_of(@route.history.given)
   claim every FileInfo.read_names(_, _) returned answer {
     if answer is :ok(batch) {
-      every entry in batch { @route.history.given.has(prefix + entry.name) }
+      every entry in batch {
+        @route.history.given.has(prefix + entry.name) or (old @route).is_passed_over(entry.name)
+      }
     }
   }
 
@@ -162,6 +167,7 @@ pub fn Walker.step(edit self) -> Finding {
     if answer is :ok(names) {
       every name in names {
         @route.history.given.has(prefix + system.raw_name_bytes(name))
+          or (old @route).is_passed_over(system.raw_name_bytes(name))
       }
     }
   }
@@ -183,6 +189,7 @@ pub fn Walker.step(edit self) -> Finding {
     @route.is_reading and @route.history.entered == before.entered
       or has_no_more_names()
       or result is :unread_folder(_, _)
+      or old @is_known_unread
   }
 
   finding = match @stage {
@@ -220,13 +227,13 @@ spec fn Walker.leads_to(self, at: At, path: [u8]) -> Bool {
 pub spec fn paths_in(finding: Finding) -> [List<u8>] {
   match finding {
     :entry(path, _) | :unexamined(path, _) => [path]
-    :copied(copied) => if copied.record.name is some(name) {
-      [copied.record.prefix + name]
-    } else {
-      []
-    }
+    :copied(copied) => paths_of(copied.record)
     :unread_folder(_, _) | :vanished | :nothing => []
   }
+}
+
+spec fn paths_of(record: Record) -> [List<u8>] {
+  if record.name is some(name) { [record.prefix + name] } else { [] }
 }
 
 pub spec fn is_unreadable(finding: Finding) -> Bool {
@@ -275,7 +282,7 @@ fn Walker.read_earlier(edit self) -> Finding {
   source.read_piece()
   if source.is_at_end {
     @earlier = none
-    @stage = if @folder is none { @first_stage() } else { :reading }
+    @stage = if @folder is none { first_stage(@anchors, @route.prefix) } else { :reading }
   }
 
   :nothing
@@ -284,6 +291,8 @@ fn Walker.read_earlier(edit self) -> Finding {
 // Takes the next line that has been read of the earlier inventory. That isn't an operation, and
 // all of them have to be taken before the next one.
 pub fn Walker.copy_line(edit self) -> Finding? {
+  claim never uses files
+
   if not @is_copying() { return none }
 
   edit source = @earlier else panic("it's kept until it has been copied")
@@ -298,7 +307,20 @@ pub fn Walker.copy_line(edit self) -> Finding? {
 fn Walker.follow(edit self, record: Record) {
   proved require @stage is :copying
 
+  // As for a step, the route lists just the line's entry, and keeps a folder for later.
+  spec paths = paths_of(record)
+  claim @route.history.listed == old @route.history.listed + if succeeds { paths } else { [] }
+  claim if succeeds and record.is_folder {
+    every path in paths { @route.history.folders.has(path) }
+  }
+
+  // What the earlier walk missed, this one has missed too.
+  claim @has_missed == (old @has_missed or succeeds and record.error is not none)
+
   while @route.prefix != record.prefix {
+    invariant @stage is :copying and @has_missed == old @has_missed
+    invariant @route.history.listed == old @route.history.listed
+
     @spared += operations_per_folder
     @start_examining()
     @move_on()
@@ -322,7 +344,10 @@ fn Walker.follow(edit self, record: Record) {
 // No link is followed from an anchor, so a folder that's swapped for one can't lead out of the
 // tree. If the top wasn't opened there may be no anchor, and `inside` keeps the path in the tree.
 fn Walker.locate(self, path: [u8]) -> At {
-  proved require every anchor in @anchors { @route.prefix[..anchor.prefix_size].is_prefix_of(path) }
+  proved require if @anchors.last() is some(anchor) {
+    @route.prefix[..anchor.prefix_size].is_prefix_of(path)
+  }
+
   claim @leads_to(result, path)
 
   if @anchors.last() is some(anchor) { return anchor.folder.below(path[anchor.prefix_size..]) }
@@ -337,28 +362,28 @@ fn as_folder(path: Path) -> Path {
 }
 
 // How a folder's turn begins.
-fn Walker.first_stage(self) -> Stage {
-  if @missing_anchor() is none { :opening } else { :anchoring }
+fn first_stage(anchors: [Anchor], prefix: [u8]) -> Stage {
+  if missing_anchor(anchors, prefix) is none { :opening } else { :anchoring }
 }
 
 // A resumed walk hasn't opened the folders above the current one. This is the size of the prefix of
 // the first that should have been an anchor.
-fn Walker.missing_anchor(self) -> Size? {
-  least = (@anchors.last()?.prefix_size else 0) + anchor_spacing
-  if least >= @route.prefix.size { return none }
-  least + try @route.prefix[least - 1..@route.prefix.size - 1].find('/')
+fn missing_anchor(anchors: [Anchor], prefix: [u8]) -> Size? {
+  least = (anchors.last()?.prefix_size else 0) + anchor_spacing
+  if least >= prefix.size { return none }
+  least + try prefix[least - 1..prefix.size - 1].find('/')
 }
 
 fn Walker.open_anchor(edit self) -> Finding {
   proved require @stage is :anchoring
 
-  prefix_size = @missing_anchor() else panic("that's why it's anchoring")
+  prefix_size = missing_anchor(@anchors, @route.prefix) else panic("that's why it's anchoring")
   match Disk.open(@locate(@route.prefix[..prefix_size]), :read, :default) {
     :ok(folder) => {
       @opened =
         proof_only(@opened + [Opened { id: folder.id(), prefix: @route.prefix[..prefix_size] }])
       @anchors.push(Anchor { folder, prefix_size })
-      @stage = @first_stage()
+      @stage = first_stage(@anchors, @route.prefix)
     }
     :failed(:missing | :not_folder) => {
       @start_examining()
@@ -494,7 +519,7 @@ fn Walker.move_on(edit self) {
 
     if @route.enter_subfolder() {
       @folders_entered += 1
-      @stage = @first_stage()
+      @stage = first_stage(@anchors, @route.prefix)
       return
     }
 
