@@ -406,7 +406,7 @@ fn Survey.work(edit self, from: MonotonicTime, until: MonotonicTime) -> Size {
     } else if @try_step() {
       metronome.beat(now)
       operations += 1
-      if was_copying and not @walker.is_copying() { @restart_forecast(from) }
+      if was_copying and not @walker.is_copying() { @restart_forecast(now - from) }
       if @inventory.should_write() { @write_inventory() }
     }
   }
@@ -414,12 +414,11 @@ fn Survey.work(edit self, from: MonotonicTime, until: MonotonicTime) -> Size {
   operations
 }
 
-// The speed of copying says nothing of the walk's. The copying took this stretch so far, which
-// began at `from`, so its share of the next pause is left out too.
-fn Survey.restart_forecast(edit self, from: MonotonicTime) {
-  now = Clock.monotonic()
-  @forecast =
-    Forecast.new(now + (now - from) * lookups_per_pause / lookups_per_stretch, @walker.operations)
+// The speed of copying says nothing of the walk's. It took this much of the stretch, so its share
+// of the next pause is left out too.
+fn Survey.restart_forecast(edit self, copied_for: Duration) {
+  of_pause = copied_for * lookups_per_pause / lookups_per_stretch
+  @forecast = Forecast.new(Clock.monotonic() + of_pause, @walker.operations)
 }
 
 // Does one operation, unless the ceiling forbids it.
