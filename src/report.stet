@@ -61,12 +61,12 @@ pub fn outcome(
     text.add(" {inventory.copied.with_commas()} came from the earlier inventory.")
   }
 
-  if inventory.unreadable > 0 { text.add(" {inventory.unreadable} couldn't be read.") }
-  if inventory.vanished > 0 { text.add(" {inventory.vanished} vanished during the walk.") }
   if not is_finished {
     text.add(" It was stopped early. --resume can go on with it.")
   }
 
+  if inventory.unreadable > 0 { text.add(" {inventory.unreadable} couldn't be read.") }
+  if inventory.vanished > 0 { text.add(" {inventory.vanished} vanished during the walk.") }
   text
 }
 
