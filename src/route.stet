@@ -135,6 +135,10 @@ pub fn Route.add_names(edit self, take names: List<List<u8>>) {
 
 // Whether the name's place in the order isn't after the earlier inventory's last line.
 pub fn Route.is_passed_over(self, name: [u8]) -> Bool {
+  claim if result {
+    @history.copied.last() == @prefix + @last_copied and not name > @last_copied
+  }
+
   not @last_copied.is_empty() and name <= @last_copied
 }
 
