@@ -1,15 +1,17 @@
 # Notes
 
 ## Open questions
-- **Should there be a finish estimate while it's still copying FILE?** There's none. Until FILE ends it
-  can't know what's left to walk, and the only speed that it has seen is that of copying. So progress
-  gives the time left to copy, and only says "past the deadline" if the copying alone will be.
+- **Should a resumed `--one-disk` walk name again the folders that the earlier one didn't enter?** It
+  only names those whose turn FILE hasn't ended. In FILE the others look like empty folders, so it would
+  have to examine every such folder again. For the same reason it can't tell that FILE was made with
+  `--one-disk`. Resumed without the option, it leaves those folders out, and may still be complete.
 
 ## Rules that always hold
 1. The walker never does more operations in any one second than my ceiling, even after a pause.
 2. When it has slowed my server by more than my limit, it slows down, whatever the deadline.
-3. Every entry that stays in place is listed exactly once, whatever the pacing. If something can't be
-   read, I'm told, and the inventory isn't called complete.
+3. Every entry that stays in place is listed exactly once, whatever the pacing, unless `--one-disk` is
+   given and it's below a folder on another disk. If something can't be read, I'm told, and the
+   inventory isn't called complete.
 4. It doesn't take the blame for a slowdown that's just as bad while it pauses, and such slowness
    doesn't grind its pace down, however uneven it is.
 5. The account of its delays adds up to the time that the walk took.
@@ -21,6 +23,7 @@
     byte for byte that of one unbroken walk.
 11. A resumed walk is never called complete if any part of it couldn't read something.
 12. Whatever the FILE of `--resume` holds, it never leads the walk out of my folder, or over my ceiling.
+13. With `--one-disk`, it reads no folder on another disk.
 
 ## Other rules
 - An operation is opening a folder, reading one batch of its names, examining one entry, reading up to
@@ -41,7 +44,7 @@
   walk doesn't begin. If they may read neither, it goes on with name lookups and says so, provided that
   the name can be looked up and I may read it.
 - A named reference that's saved by replacing it, as editors do, counts as lost, unless it's in the
-  folder that's walked. The file that the walk then picks may be on another disk.
+  folder that's walked. The file that the walk then picks may not be on that reference's disk.
 - Paths are relative to the folder, which isn't listed itself. A folder's entries come in byte order,
   and then those of each subfolder.
 - A byte of a name that isn't UTF-8 is written as the character U+10FE00 plus that byte, so two names
@@ -50,8 +53,9 @@
   keeps its own line, and gets one `unread` line, before those of any names that it did give. Both are
   named on standard error.
 - An entry that's removed before it's examined isn't listed, and is counted as vanished.
-- The named folder may be a link, but not an inherited descriptor such as /dev/fd/7. The walk enters
-  other disks that are mounted below it, and a reference that it picked follows it there.
+- The named folder may be a link, but not an inherited descriptor such as /dev/fd/7. Without
+  `--one-disk`, the walk enters other disks that are mounted below it, and a reference that it picked
+  follows it there.
 - A folder that's swapped for a link after it was listed counts as one that can't be read. But below a
   top folder that can't be opened, as in /proc, such a link is followed if it stays inside that folder.
 - While its own reference doesn't reach the disk, it tries up to nine files after each round: the
@@ -109,4 +113,20 @@
   of the path.
 - No file that FILE lists is picked as the reference. So without `--reference`, the copying is paced by
   name lookups.
+- There's no finish estimate while it's copying. Progress gives the time left to copy, and only says
+  "past the deadline" if the copying alone will be.
 - It finds out where standard output goes from /dev/stdout, so it can't tell on a system without one.
+
+## Other rules for `--one-disk`
+- A folder's disk is checked when its turn comes, and that's when one on another disk is named. It's
+  checked again once the folder is open, so one that's mounted on in between is opened but not read.
+  Each check is an operation, and so is finding the top's disk.
+- A folder that can't be opened, as in /proc, is read by its path. A disk that's mounted on it after
+  the second check isn't noticed.
+- An entry that can't be examined has no known disk, so it's unreadable as usual, even if it's a mount
+  point. So is a folder whose check fails, or shows that it's now a link, even in /proc.
+- It only picks a reference that has the top's device number. On an overlay whose files have other
+  numbers than its folders, it takes `--reference` to time a disk.
+- FILE's lines stand, even those below a folder on another disk, and its `unread` lines still count.
+  The folders above its last line are checked too, from the top down. The first that's on another disk
+  is named, and nothing more is listed below it.
