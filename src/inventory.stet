@@ -37,7 +37,7 @@ pub fn Inventory.add(edit self, finding: Finding) {
       fields.unread == system.escaped_name(path) and @unwritten == old @unwritten + text + "\n"
     }
     :copied(copied) => @unwritten == old @unwritten + copied.text + "\n"
-    :vanished | :nothing => @unwritten == old @unwritten
+    :other_disk(_) | :vanished | :nothing => @unwritten == old @unwritten
   }
 
   match finding {
@@ -62,6 +62,10 @@ pub fn Inventory.add(edit self, finding: Finding) {
       }))
 
       @report_unreadable(path, reason)
+    }
+    :other_disk(path) => {
+      name = quoted_line(system.decode_file_name(path))
+      Log.line("yieldwalk: not entering {name}: it's on another disk")
     }
     :copied(copied) => @add_copy(copied)
     :vanished => @vanished += 1

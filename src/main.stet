@@ -80,7 +80,7 @@ claim before home.start_again_if_home(folder) {
 }
 
 // The folder that's walked is the one that was named.
-claim before Walker.new(top, _) {
+claim before Walker.new(top, _, _) {
   any cli.read<Options>(_, _, _, _, _) returned options { top == options.folder.path() }
 }
 
@@ -112,6 +112,7 @@ data Options {
   max_slowdown: Percent = 20,  // by how many percent it may slow the reference lookups
   deadline: Deadline?,  // how long it should take, such as 20m. The limits above come first
   reference: cli.File?,  // a file on the disk to protect, in place of one that the walk finds
+  one_disk: Bool,  // list a folder that's on another disk than FOLDER, but don't enter it
   resume: cli.File?,  // what an earlier walk of FOLDER printed, to copy and then go on from
   progress_every: Duration = 5s,  // the least time between two lines of progress
 }
@@ -155,6 +156,7 @@ fn run(options: Options, home_folder: Path?) -> u8 {
     deadline: options.deadline,
     progress_every: options.progress_every,
     has_named_reference: options.reference is not none,
+    is_one_disk: options.one_disk,
   }
 
   var survey = Survey.new(asked, open_earlier(options.resume))

@@ -8,6 +8,7 @@ import server/scenarios {
   CommandResult, main_host, read_file, run_command, start_command, write_file,
 }
 import ./fake_server { FakeLookups, FakeServer, Server, busiest_second }
+import ./line
 import ./lookups { Lookup }
 
 with scenarios, Server = FakeServer {}, Lookups = FakeLookups { fixed_delay: 10ms }
@@ -422,5 +423,97 @@ test "whatever fails in a resumed walk, only a whole inventory is called complet
     lines = result.stdout.lines()
     expect Set.of(lines).size == lines.size
     if result.exit_code == 0 or result.stderr.contains("Complete") { expect result.stdout == whole }
+  })
+}
+
+// The top's disk is also mounted on `same`, which only shows as a folder with the top's device.
+fn add_disks() {
+  for path in ["a/f", "z/g", "hosts", "same/s", "backup/old/x", "backup/y"] {
+    write_file("tree/{path}", "x")
+  }
+
+  main_host().edit_disk(disk => {
+    disk.folders["tree/a/mnt"] = true
+    for path in ["a/mnt", "backup", "hosts"] { disk.mount("tree/{path}") }
+  })
+}
+
+fn paths_of(result: CommandResult) -> Text {
+  result.stdout.lines().map(text => line.parse(text).path().utf8_lossy()).join(" ")
+}
+
+test "--one-disk lists a folder on another disk, names it, and doesn't enter it" {
+  is_forbidden = each(false, true)
+  with_tool(() => {
+    add_disks()
+    whole = run_command("tree")
+    expect whole.exit_code == 0 and whole.stderr.starts_with("Complete: listed 12 entries")
+
+    if is_forbidden { forbid("tree/backup") }
+    result = run_command("tree --one-disk")
+    expect result.exit_code == 0
+    expect paths_of(result) == "a backup hosts same z a/f a/mnt same/s z/g"
+    expect result.stdout.lines() == whole.stdout.lines().filter(it => not it.contains("backup/"))
+    expect result.stderr.lines()[..3] == [
+      `yieldwalk: not entering "a/mnt": it's on another disk`,
+      `yieldwalk: not entering "backup": it's on another disk`,
+      "Complete: listed 9 entries in 0.5s.",
+    ]
+  })
+}
+
+test "--one-disk changes nothing in a tree with nothing mounted, even if some can't be read" {
+  is_forbidden = each(false, true)
+  with_tool(() => {
+    if is_forbidden { forbid("top/orders") }
+    (without, result) = (run_command("top"), run_command("top --one-disk"))
+    expect result.exit_code == without.exit_code and result.stdout == without.stdout
+    expect not result.stderr.contains("not entering")
+  })
+}
+
+test "if the folder is a link, the disk is that of the folder that it leads to" {
+  with_tool(() => {
+    add_disks()
+    main_host().edit_disk(disk => {
+      with Fs, Disk, FileInfo, FileControl = edit disk {
+        file_details.make_symlink("backup", "tree/link") catch _ { panic("the name is free") }
+      }
+    })
+
+    result = run_command("tree/link --one-disk")
+    expect result.exit_code == 0 and paths_of(result) == "old y old/x"
+    expect not result.stderr.contains("not entering")
+  })
+}
+
+test "the name of a folder on another disk can't start a line of its own" {
+  with_tool(() => {
+    write_file("top/a\nb/x", "")
+    main_host().edit_disk(disk => disk.mount("top/a\nb"))
+    expect run_command("top --one-disk").stderr.lines()[0]
+      == `yieldwalk: not entering "a\x0ab": it's on another disk`
+  })
+}
+
+test "--one-disk takes no value, and what couldn't start without it still can't" {
+  (arguments, message) = each(
+    ("--one-disk gone", "no such file or folder"),
+    ("top/menu --one-disk", "it isn't a folder"),
+    ("top --one-disk --reference gone", "the reference can't be opened"),
+    ("top --one-disk=yes", "--one-disk"),
+  )
+
+  with_tool(() => {
+    Server.loses_reference_at = 0s
+    result = run_command(arguments)
+    expect result.exit_code == 2 and result.stdout == "" and result.stderr.contains(message)
+  })
+}
+
+test "--help describes --one-disk" {
+  with_tool(() => {
+    lines = run_command("--help").stdout.lines()
+    expect lines.any(text => text.contains("--one-disk ") and text.contains("another disk"))
   })
 }

@@ -36,6 +36,7 @@ pub data Settings {
   deadline: Duration? = none,  // counted from the start
   progress_every: Duration = forever,
   has_named_reference: Bool = false,
+  is_one_disk: Bool = false,
 }
 
 pub type Failure =
@@ -96,7 +97,7 @@ pub fn Survey.new(settings: Settings, take earlier: Earlier? = none) -> Survey {
   Survey {
     inventory: Inventory.new(),
     account: Account.new(Clock.monotonic()),
-    walker: Walker.new(settings.folder, earlier),
+    walker: Walker.new(settings.folder, earlier, settings.is_one_disk),
     ceiling: Ceiling.new(for_walk),
     pace: Pace.new(for_walk),
     judge: Judge.new(settings.max_slowdown),

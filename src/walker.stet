@@ -10,6 +10,8 @@
 //
 // A resumed walk opens the top, and then follows the earlier inventory line by line, without
 // touching the tree. It goes on by reading the folder in which that ended.
+//
+// A walk that stays on one disk checks each folder's device as its turn begins, before opening it.
 import io
 import system { At, FileId, FsError, OpenFile }
 import tasks
@@ -31,16 +33,19 @@ pub type Finding =
   | entry(path: List<u8>, Metadata)
   | unexamined(path: List<u8>, FsError)     // the entry is there, but its details can't be read
   | unread_folder(path: List<u8>, FsError)  // some or all of what's in it is missed
+  | other_disk(path: List<u8>)              // a folder that isn't entered
   | copied(Copied)                          // a line of the earlier inventory
   | vanished                                // it was removed after its name was read
   | nothing
 
 type Stage =
   | opening_top
+  | finding_disk
   | listing_top
   | checking_top  // in place of listing it, in a resumed walk
   | copying
   | anchoring  // opening a folder on the way to the current one
+  | checking_disk
   | opening
   | reading
   | listing
@@ -57,6 +62,8 @@ pub type Walker {
   pub readonly operations: Int = 0,
   pub readonly has_missed: ProofOnly<Bool> = proof_only(false),  // something couldn't be read
   top: Path,
+  is_one_disk: Bool,
+  disk: Int? = none,  // the top's device, once it's known, if the walk is to stay on that
   earlier: Earlier?,  // until it has been copied
   stage: Stage = :opening_top,
   pub readonly route: Route = Route.new(),
@@ -74,7 +81,9 @@ pub type Walker {
   claim @has_anchors_on_route()
   claim @route.is_reading == (@stage is not :examining | :finished)
   claim @route.is_finished() == (@stage is :finished)
-  claim if @stage is :opening_top | :checking_top | :copying { @route.names.is_empty() }
+  claim if @stage is :opening_top | :finding_disk | :checking_top | :copying {
+    @route.names.is_empty()
+  }
   claim if @is_known_unread { @has_missed }
 
 spec fn Walker.has_anchors_on_route(self) -> Bool {
@@ -86,16 +95,18 @@ spec fn Walker.has_anchors_on_route(self) -> Bool {
   }
 }
 
-pub fn Walker.new(top: Path, take earlier: Earlier? = none) -> Walker {
+pub fn Walker.new(top: Path, take earlier: Earlier? = none, is_one_disk: Bool = false) -> Walker {
   claim result.top == top
 
-  Walker { top, earlier }
+  Walker { top, is_one_disk, earlier }
 }
 
 pub fn Walker.is_finished(self) -> Bool { @stage is :finished }
 
 // Whether the top folder has turned out to be readable.
-pub fn Walker.has_begun(self) -> Bool { @stage is not :opening_top | :listing_top | :checking_top }
+pub fn Walker.has_begun(self) -> Bool {
+  @stage is not :opening_top | :finding_disk | :listing_top | :checking_top
+}
 
 pub fn Walker.is_copying(self) -> Bool { @stage is :copying }
 
@@ -194,9 +205,11 @@ pub fn Walker.step(edit self) -> Finding {
 
   finding = match @stage {
     :opening_top => @open_top()
+    :finding_disk => @find_disk()
     :checking_top => @check_top()
     :copying => @read_earlier()
     :anchoring => @open_anchor()
+    :checking_disk => @check_disk()
     :opening => @open_subfolder()
     :reading => @read_names()
     :listing_top | :listing => @list_unopened()
@@ -228,7 +241,7 @@ pub spec fn paths_in(finding: Finding) -> [List<u8>] {
   match finding {
     :entry(path, _) | :unexamined(path, _) => [path]
     :copied(copied) => paths_of(copied.record)
-    :unread_folder(_, _) | :vanished | :nothing => []
+    :unread_folder(_, _) | :other_disk(_) | :vanished | :nothing => []
   }
 }
 
@@ -252,15 +265,42 @@ fn Walker.open_top(edit self) -> Finding {
   proved require @stage is :opening_top
 
   match Disk.open(@locate(@route.prefix), :read, :default) {
-    :ok(folder) => {
-      @start_reading(folder)
-      if @earlier is not none { @stage = :copying }
-    }
-    :failed(:denied) => @stage = if @earlier is none { :listing_top } else { :checking_top }
+    :ok(folder) => @keep_open(folder)
+    :failed(:denied) => {}
     :failed(reason) => fail io.error(@top, reason)
   }
 
+  @stage = if @is_one_disk { :finding_disk } else { @top_stage() }
   :nothing
+}
+
+fn Walker.find_disk(edit self) -> Finding {
+  proved require @stage is :finding_disk
+
+  details = @examine_folder() catch reason { fail io.error(@top, reason) }
+  @disk = details.device
+  @stage = @top_stage()
+  :nothing
+}
+
+// Only the top may be a link.
+fn Walker.examine_folder(self) -> Metadata {
+  at = if @folder is some(folder) { folder.below([]) } else { @locate(@route.prefix) }
+  match FileInfo.stat(at, @folder is none and @route.prefix.is_empty()) {
+    :ok(details) if details.kind is :folder => details
+    // This is what opening it would have said.
+    :ok(details) => fail if details.kind is :link { FsError.denied } else { FsError.not_folder }
+    :failed(reason) => fail reason
+  }
+}
+
+// How the top's turn goes on, whether or not it could be opened.
+fn Walker.top_stage(self) -> Stage {
+  if @folder is none {
+    if @earlier is none { :listing_top } else { :checking_top }
+  } else {
+    if @earlier is none { :reading } else { :copying }
+  }
 }
 
 // The top's turn may be over, and then it mustn't be listed just to see whether it can be.
@@ -282,7 +322,7 @@ fn Walker.read_earlier(edit self) -> Finding {
   source.read_piece()
   if source.is_at_end {
     @earlier = none
-    @stage = if @folder is none { first_stage(@anchors, @route.prefix) } else { :reading }
+    @stage = if @folder is none { @first_stage() } else { :reading }
   }
 
   :nothing
@@ -362,8 +402,9 @@ fn as_folder(path: Path) -> Path {
 }
 
 // How a folder's turn begins.
-fn first_stage(anchors: [Anchor], prefix: [u8]) -> Stage {
-  if missing_anchor(anchors, prefix) is none { :opening } else { :anchoring }
+fn Walker.first_stage(self) -> Stage {
+  if missing_anchor(@anchors, @route.prefix) is not none { return :anchoring }
+  if @is_one_disk and not @route.prefix.is_empty() { :checking_disk } else { :opening }
 }
 
 // A resumed walk hasn't opened the folders above the current one. This is the size of the prefix of
@@ -383,7 +424,7 @@ fn Walker.open_anchor(edit self) -> Finding {
       @opened =
         proof_only(@opened + [Opened { id: folder.id(), prefix: @route.prefix[..prefix_size] }])
       @anchors.push(Anchor { folder, prefix_size })
-      @stage = first_stage(@anchors, @route.prefix)
+      @stage = @first_stage()
     }
     :failed(:missing | :not_folder) => {
       @start_examining()
@@ -396,12 +437,30 @@ fn Walker.open_anchor(edit self) -> Finding {
   :nothing
 }
 
+fn Walker.check_disk(edit self) -> Finding {
+  proved require @stage is :checking_disk
+
+  details = @examine_folder() catch reason {
+    @start_examining()
+    return @folder_failure(reason)
+  }
+
+  if details.device != @disk {
+    @start_examining()
+    return :other_disk(line.folder_path(@route.prefix))
+  }
+
+  @stage = :opening
+  :nothing
+}
+
 fn Walker.open_subfolder(edit self) -> Finding {
   proved require @stage is :opening
 
   match Disk.open(@locate(@route.prefix), :read, :default) {
     :ok(folder) => {
-      @start_reading(folder)
+      @keep_open(folder)
+      @stage = :reading
       :nothing
     }
     :failed(:denied) => {
@@ -415,12 +474,11 @@ fn Walker.open_subfolder(edit self) -> Finding {
   }
 }
 
-fn Walker.start_reading(edit self, take folder: OpenFile) {
+fn Walker.keep_open(edit self, take folder: OpenFile) {
   proved require @route.is_reading
 
   @opened = proof_only(@opened + [Opened { id: folder.id(), prefix: @route.prefix }])
   @folder = folder
-  @stage = :reading
 }
 
 fn Walker.read_names(edit self) -> Finding {
@@ -519,7 +577,7 @@ fn Walker.move_on(edit self) {
 
     if @route.enter_subfolder() {
       @folders_entered += 1
-      @stage = first_stage(@anchors, @route.prefix)
+      @stage = @first_stage()
       return
     }
 
@@ -551,7 +609,7 @@ pub fn Walker.operations_left(self) -> F64 {
   })
 
   // Nothing is known yet of a folder that has given no names, so it counts as still waiting.
-  if @stage is :anchoring | :opening | :reading | :listing
+  if @stage is :anchoring | :checking_disk | :opening | :reading | :listing
       and @route.names.is_empty()
       and branches.size > 1 {
     branches.truncate(branches.size - 1)

@@ -11,6 +11,7 @@ fn describe(finding: Finding) -> Text? {
     :entry(path, _) => system.decode_file_name(path)
     :unexamined(path, reason) => "unexamined {path.utf8_lossy()}: {reason.name}"
     :unread_folder(path, reason) => "unread {path.utf8_lossy()}: {reason.name}"
+    :other_disk(path) => "not entering {path.utf8_lossy()}"
     :copied(copied) => "copied {copied.record.path().utf8_lossy()}"
     :vanished => "vanished"
     :nothing => none
@@ -98,8 +99,8 @@ fn is_refused(walker: Walker, refused: Refused) -> Bool {
   match walker.stage {
     :opening_top => refused is :top_folder | :every_folder
     :opening => refused is :subfolders | :every_folder
-    :listing_top | :checking_top | :copying | :anchoring | :reading | :listing | :examining
-      | :finished => false
+    :finding_disk | :listing_top | :checking_top | :copying | :anchoring | :checking_disk | :reading
+      | :listing | :examining | :finished => false
   }
 }
 
