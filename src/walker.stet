@@ -12,6 +12,7 @@
 // touching the tree. It goes on by reading the folder in which that ended.
 //
 // A walk that stays on one disk checks each folder's device as its turn begins, before opening it.
+// A disk may be mounted between two operations, so it checks again before reading it.
 import io
 import system { At, FileId, FsError, OpenFile }
 import tasks
@@ -47,6 +48,7 @@ type Stage =
   | anchoring  // opening a folder on the way to the current one
   | checking_disk
   | opening
+  | rechecking_disk
   | reading
   | listing
   | examining
@@ -209,7 +211,7 @@ pub fn Walker.step(edit self) -> Finding {
     :checking_top => @check_top()
     :copying => @read_earlier()
     :anchoring => @open_anchor()
-    :checking_disk => @check_disk()
+    :checking_disk | :rechecking_disk => @check_disk()
     :opening => @open_subfolder()
     :reading => @read_names()
     :listing_top | :listing => @list_unopened()
@@ -438,40 +440,47 @@ fn Walker.open_anchor(edit self) -> Finding {
 }
 
 fn Walker.check_disk(edit self) -> Finding {
-  proved require @stage is :checking_disk
+  proved require @stage is :checking_disk | :rechecking_disk
 
   details = @examine_folder() catch reason {
-    @start_examining()
+    @leave_unread()
     return @folder_failure(reason)
   }
 
   if details.device != @disk {
-    @start_examining()
+    @leave_unread()
     return :other_disk(line.folder_path(@route.prefix))
   }
 
-  @stage = :opening
+  @stage = if @stage is :checking_disk { :opening } else { @reading_stage() }
   :nothing
+}
+
+fn Walker.leave_unread(edit self) {
+  proved require @route.is_reading
+
+  @folder = none
+  @start_examining()
 }
 
 fn Walker.open_subfolder(edit self) -> Finding {
   proved require @stage is :opening
 
   match Disk.open(@locate(@route.prefix), :read, :default) {
-    :ok(folder) => {
-      @keep_open(folder)
-      @stage = :reading
-      :nothing
-    }
-    :failed(:denied) => {
-      @stage = :listing
-      :nothing
-    }
+    :ok(folder) => @keep_open(folder)
+    :failed(:denied) => {}
     :failed(reason) => {
       @start_examining()
-      @folder_failure(reason)
+      return @folder_failure(reason)
     }
   }
+
+  @stage = if @is_one_disk { :rechecking_disk } else { @reading_stage() }
+  :nothing
+}
+
+fn Walker.reading_stage(self) -> Stage {
+  if @folder is none { :listing } else { :reading }
 }
 
 fn Walker.keep_open(edit self, take folder: OpenFile) {
@@ -609,7 +618,7 @@ pub fn Walker.operations_left(self) -> F64 {
   })
 
   // Nothing is known yet of a folder that has given no names, so it counts as still waiting.
-  if @stage is :anchoring | :checking_disk | :opening | :reading | :listing
+  if @stage is :anchoring | :checking_disk | :opening | :rechecking_disk | :reading | :listing
       and @route.names.is_empty()
       and branches.size > 1 {
     branches.truncate(branches.size - 1)

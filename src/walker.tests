@@ -99,8 +99,8 @@ fn is_refused(walker: Walker, refused: Refused) -> Bool {
   match walker.stage {
     :opening_top => refused is :top_folder | :every_folder
     :opening => refused is :subfolders | :every_folder
-    :finding_disk | :listing_top | :checking_top | :copying | :anchoring | :checking_disk | :reading
-      | :listing | :examining | :finished => false
+    :finding_disk | :listing_top | :checking_top | :copying | :anchoring | :checking_disk
+      | :rechecking_disk | :reading | :listing | :examining | :finished => false
   }
 }
 
@@ -347,4 +347,61 @@ test "a line that the walk couldn't have printed next is refused" {
   }
 
   expect refusal == :bad_line(lines.words().count(), flaw)
+}
+
+fn walk_one_disk(before: fn(Walker) fails io.Error) -> List<Text> {
+  var walker = Walker.new("top", is_one_disk: true), found = List<Text>()
+  while not walker.is_finished() {
+    before(walker)
+    if describe(walker.step()) is some(text) { found.push(text) }
+  }
+
+  found
+}
+
+test "a disk that's mounted at any time before a folder's last check isn't read" {
+  add_files(["a/x", "b/y"])
+  refused = each(Refused.all)
+  stage: Stage = each(:examining, :checking_disk, :opening, :rechecking_disk)
+  found = walk_one_disk(walker => {
+    if walker.stage == stage { Fs.mount("top/a") }
+    if is_refused(walker, refused) { Disk.open.answer_next(:failed(:denied)) }
+  })
+
+  expect found == ["a", "b", "not entering a", "b/y"]
+
+  // It has read the top and b, and has only tried to open a if the first check came too soon.
+  expect FileInfo.read_names.calls.size / 2 + Fs.list.calls.size == 2
+  expect Disk.open.calls.size == if stage is :examining | :checking_disk { 2 } else { 3 }
+}
+
+test "a folder whose disk can't be told isn't read, and is reported unless it's gone" {
+  add_files(["a/x", "b/y"])
+  stage: Stage = each(:checking_disk, :rechecking_disk)
+  (reason, said) = each((FsError.other, "unread a: other"), (FsError.missing, "vanished"))
+  found = walk_one_disk(walker => if walker.stage == stage and walker.route.prefix == "a/" {
+    FileInfo.stat.answer_next(:failed(reason))
+  })
+
+  expect found == ["a", "b", said, "b/y"]
+}
+
+test "a folder that became a link can't lead to another disk, even in an unopened top" {
+  add_files(["a/x", "b/y"])
+  Fs.mount("top/b")
+  refused = each(Refused.all)
+  stage: Stage = each(:checking_disk, :opening)
+  found = walk_one_disk(walker => {
+    if walker.stage == stage and not Fs.files.has("moved/x") {
+      io.rename("top/a", "moved")
+      file_details.make_symlink("b", "top/a")
+    }
+
+    if is_refused(walker, refused) { Disk.open.answer_next(:failed(:denied)) }
+  })
+
+  // An unopened top lets the link be opened, and then it's the second check that stops it.
+  is_opened = refused is :top_folder and stage is :opening
+  expect found
+    == ["a", "b", if is_opened { "not entering a" } else { "unread a: denied" }, "not entering b"]
 }
