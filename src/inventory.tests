@@ -6,9 +6,10 @@ import ./walker { Walker }
 
 with Fs, Disk, FileInfo, FileControl = FakeDisk.new()
 
-fn walk(earlier: [u8]?) -> Inventory {
+fn walk(earlier: [u8]?, is_one_disk: Bool = false) -> Inventory {
   if earlier is some(contents) { Fs.write_file("part", contents) }
-  var walker = Walker.new("top", if earlier is none { none } else { Earlier.open("part") })
+  source = if earlier is none { none } else { some(Earlier.open("part")) }
+  var walker = Walker.new("top", source, is_one_disk)
   var inventory = Inventory.new()
   while not walker.is_finished() {
     inventory.add(walker.step())
@@ -117,4 +118,43 @@ test "a folder that fails after some of its entries were copied is still resumed
 
   third = walk(second.bytes[..each(second.size - 1, second.size)])
   expect third.unwritten == second and third.unreadable == 1
+}
+
+// A slow model of --one-disk, which drops the lines of each turn in or below a mount point.
+fn on_one_disk(lines: [Text], mounts: [Names]) -> List<Text> {
+  prefixes = mounts
+    .filter(names => not names.is_empty())
+    .map(names => concat([names.map(name => name.bytes).join("/".bytes), "/"]))
+  lines.filter(text => not prefixes.any(prefix => line.parse(text).prefix.starts_with(prefix)))
+}
+
+fn lines_of(inventory: Inventory) -> List<Text> { inventory.unwritten.lines().map(it => copy it) }
+
+type Shaped = List<(Names, Shape, Bool)> where it.size <= 6
+
+test "on one disk, it lists all but what's below a mount point, from wherever it's resumed" (
+  folders: Shaped,
+  cut: u16,
+) {
+  set_time_limit(120s)
+  mounts = folders.filter(folder => folder.2).map(folder => folder.0)
+  for names in mounts {
+    io.make_folders(system.any_path(path_of(names)))
+    Fs.mount(path_of(names))
+  }
+
+  plant(folders.map(((names, shape, _)) => (names, shape)))
+  whole = lines_of(walk(none))
+  fresh = walk(none, is_one_disk: true)
+  expect lines_of(fresh) == on_one_disk(whole, mounts)
+  expect fresh.unreadable == fresh.unwritten.count(`"error"`) and fresh.vanished == 0
+
+  own = fresh.unwritten.bytes[..cut % (fresh.unwritten.size + 1)]
+  expect walk(own, is_one_disk: true).unwritten == fresh.unwritten
+
+  // The earlier walk may have entered them all.
+  count = cut % (whole.size + 1)
+  resumed = walk(whole[..count].map(it => it + "\n").join("").bytes, is_one_disk: true)
+  expect lines_of(resumed) == whole[..count] + on_one_disk(whole[count..], mounts)
+  expect resumed.vanished == 0
 }

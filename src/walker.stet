@@ -12,7 +12,8 @@
 // touching the tree. It goes on by reading the folder in which that ended.
 //
 // A walk that stays on one disk checks each folder's device as its turn begins, before opening it.
-// A disk may be mounted between two operations, so it checks again before reading it.
+// A disk may be mounted between two operations, so it checks again before reading it. If it's
+// resumed, it first checks the folders above the one that it goes on in.
 import io
 import system { At, FileId, FsError, OpenFile }
 import tasks
@@ -28,6 +29,7 @@ const anchor_spacing = 2048
 
 // Most folders take one operation to open, one to read, and one to find that there's no more.
 const operations_per_folder = 3
+const disk_checks_per_folder = 2
 
 // Paths are relative to the top folder, and needn't be UTF-8.
 pub type Finding =
@@ -47,6 +49,7 @@ type Stage =
   | copying
   | anchoring  // opening a folder on the way to the current one
   | checking_disk
+  | below_other_disk  // the earlier inventory led here
   | opening
   | rechecking_disk
   | reading
@@ -66,6 +69,8 @@ pub type Walker {
   top: Path,
   is_one_disk: Bool,
   disk: Int? = none,  // the top's device, once it's known, if the walk is to stay on that
+  checked_size: Size = 0,  // how much of the current folder's prefix was found to be on that disk
+  other_disk_size: Size? = none,  // how much of it leads to a folder on another, which was named
   earlier: Earlier?,  // until it has been copied
   stage: Stage = :opening_top,
   pub readonly route: Route = Route.new(),
@@ -118,6 +123,7 @@ pub fn Walker.step(edit self) -> Finding {
       + FileInfo.read_names.calls.size
       + Fs.list.calls.size
       + FileInfo.stat.calls.size
+      + FileInfo.stat_of.calls.size
       + FileInfo.check_access.calls.size
       + Disk.read_at.calls.size
     <= 1
@@ -126,6 +132,7 @@ pub fn Walker.step(edit self) -> Finding {
     FileInfo.read_names,
     Fs.list,
     FileInfo.stat,
+    FileInfo.stat_of,
     FileInfo.check_access,
     Disk.read_at,
   ]
@@ -212,6 +219,10 @@ pub fn Walker.step(edit self) -> Finding {
     :copying => @read_earlier()
     :anchoring => @open_anchor()
     :checking_disk | :rechecking_disk => @check_disk()
+    :below_other_disk => {
+      @leave_unread()
+      :nothing
+    }
     :opening => @open_subfolder()
     :reading => @read_names()
     :listing_top | :listing => @list_unopened()
@@ -279,16 +290,22 @@ fn Walker.open_top(edit self) -> Finding {
 fn Walker.find_disk(edit self) -> Finding {
   proved require @stage is :finding_disk
 
-  details = @examine_folder() catch reason { fail io.error(@top, reason) }
+  details = @examine_folder([]) catch reason { fail io.error(@top, reason) }
   @disk = details.device
   @stage = @top_stage()
   :nothing
 }
 
-// Only the top may be a link.
-fn Walker.examine_folder(self) -> Metadata {
-  at = if @folder is some(folder) { folder.below([]) } else { @locate(@route.prefix) }
-  match FileInfo.stat(at, @folder is none and @route.prefix.is_empty()) {
+// Examines the open folder, or else the one with this prefix. Only the top may be a link.
+fn Walker.examine_folder(self, prefix: [u8]) -> Metadata {
+  if @folder is some(folder) {
+    return match FileInfo.stat_of(folder) {
+      :ok(details) => details
+      :failed(reason) => fail reason
+    }
+  }
+
+  match FileInfo.stat(@locate(prefix), prefix.is_empty()) {
     :ok(details) if details.kind is :folder => details
     // This is what opening it would have said.
     :ok(details) => fail if details.kind is :link { FsError.denied } else { FsError.not_folder }
@@ -324,7 +341,7 @@ fn Walker.read_earlier(edit self) -> Finding {
   source.read_piece()
   if source.is_at_end {
     @earlier = none
-    @stage = if @folder is none { @first_stage() } else { :reading }
+    @stage = if @folder is none { @approach_stage() } else { :reading }
   }
 
   :nothing
@@ -363,7 +380,7 @@ fn Walker.follow(edit self, record: Record) {
     invariant @stage is :copying and @has_missed == old @has_missed
     invariant @route.history.listed == old @route.history.listed
 
-    @spared += operations_per_folder
+    @spared += operations_per_folder + if @is_one_disk { disk_checks_per_folder } else { 0 }
     @start_examining()
     @move_on()
     if @is_finished() { fail Flaw.out_of_order }
@@ -403,10 +420,15 @@ fn as_folder(path: Path) -> Path {
   if path.display().ends_with("/.") { path } else { "{path}/" }
 }
 
-// How a folder's turn begins.
-fn Walker.first_stage(self) -> Stage {
-  if missing_anchor(@anchors, @route.prefix) is not none { return :anchoring }
-  if @is_one_disk and not @route.prefix.is_empty() { :checking_disk } else { :opening }
+// What comes next on the way to the current folder. An anchor is checked before it's opened, too.
+fn Walker.approach_stage(self) -> Stage {
+  if @other_disk_size is not none { return :below_other_disk }
+  size = missing_anchor(@anchors, @route.prefix) else return @opening_stage()
+  if @is_one_disk and @checked_size < size { :checking_disk } else { :anchoring }
+}
+
+fn Walker.opening_stage(self) -> Stage {
+  if @is_one_disk and @checked_size < @route.prefix.size { :checking_disk } else { :opening }
 }
 
 // A resumed walk hasn't opened the folders above the current one. This is the size of the prefix of
@@ -426,33 +448,42 @@ fn Walker.open_anchor(edit self) -> Finding {
       @opened =
         proof_only(@opened + [Opened { id: folder.id(), prefix: @route.prefix[..prefix_size] }])
       @anchors.push(Anchor { folder, prefix_size })
-      @stage = @first_stage()
+      @stage = @approach_stage()
     }
     :failed(:missing | :not_folder) => {
       @start_examining()
       return :vanished
     }
     // The current folder may still be in reach, and is reported if it isn't.
-    :failed(_) => @stage = :opening
+    :failed(_) => @stage = @opening_stage()
   }
 
   :nothing
 }
 
+// Checks the first folder on the way that hasn't been checked, or the current one again.
 fn Walker.check_disk(edit self) -> Finding {
   proved require @stage is :checking_disk | :rechecking_disk
 
-  details = @examine_folder() catch reason {
+  size = if @stage is :checking_disk {
+    @checked_size + 1 + (@route.prefix[@checked_size..].find('/') else panic("it ends in one"))
+  } else {
+    @route.prefix.size
+  }
+
+  details = @examine_folder(@route.prefix[..size]) catch reason {
     @leave_unread()
     return @folder_failure(reason)
   }
 
   if details.device != @disk {
     @leave_unread()
-    return :other_disk(line.folder_path(@route.prefix))
+    @other_disk_size = size
+    return :other_disk(line.folder_path(@route.prefix[..size]))
   }
 
-  @stage = if @stage is :checking_disk { :opening } else { @reading_stage() }
+  @checked_size = size
+  @stage = if @stage is :checking_disk { @approach_stage() } else { @reading_stage() }
   :nothing
 }
 
@@ -586,12 +617,14 @@ fn Walker.move_on(edit self) {
 
     if @route.enter_subfolder() {
       @folders_entered += 1
-      @stage = @first_stage()
+      @stage = @approach_stage()
       return
     }
 
     @route.leave_folder()
     @anchors.retain(anchor => anchor.prefix_size <= @route.prefix.size)
+    @checked_size = min(@checked_size, @route.prefix.size)
+    if @other_disk_size is some(size) and size > @route.prefix.size { @other_disk_size = none }
   }
 
   @stage = :finished

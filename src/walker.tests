@@ -100,7 +100,7 @@ fn is_refused(walker: Walker, refused: Refused) -> Bool {
     :opening_top => refused is :top_folder | :every_folder
     :opening => refused is :subfolders | :every_folder
     :finding_disk | :listing_top | :checking_top | :copying | :anchoring | :checking_disk
-      | :rechecking_disk | :reading | :listing | :examining | :finished => false
+      | :below_other_disk | :rechecking_disk | :reading | :listing | :examining | :finished => false
   }
 }
 
@@ -258,10 +258,10 @@ fn line_of(short: Str) -> Text {
   json.encode(line.EntryLine { path: short.trim_suffix("/"), kind, size: 1, modified: 0 })
 }
 
-fn walker_after(shorts: Str) -> Walker {
+fn walker_after(shorts: Str, is_one_disk: Bool = false) -> Walker {
   io.make_folders("top")
   Fs.write_file("part", shorts.words().map(short => line_of(short) + "\n").join(""))
-  Walker.new("top", Earlier.open("part"))
+  Walker.new("top", Earlier.open("part"), is_one_disk)
 }
 
 // Returns what's found after the lines have been copied.
@@ -380,10 +380,21 @@ test "a folder whose disk can't be told isn't read, and is reported unless it's 
   stage: Stage = each(:checking_disk, :rechecking_disk)
   (reason, said) = each((FsError.other, "unread a: other"), (FsError.missing, "vanished"))
   found = walk_one_disk(walker => if walker.stage == stage and walker.route.prefix == "a/" {
-    FileInfo.stat.answer_next(:failed(reason))
+    if walker.folder is none {
+      FileInfo.stat.answer_next(:failed(reason))
+    } else {
+      FileInfo.stat_of.answer_next(:failed(reason))
+    }
   })
 
   expect found == ["a", "b", said, "b/y"]
+}
+
+test "the disk can be told of a folder that gives its names but can't be searched" {
+  add_files(["a/x"])
+  (folder, expected) = each(("top", "unexamined a: denied"), ("top/a", "a, unexamined a/x: denied"))
+  file_details.chmod(system.any_path(folder), 0o400)
+  expect walk_one_disk(_ => {}).join(", ") == expected
 }
 
 test "a folder that became a link can't lead to another disk, even in an unopened top" {
@@ -404,4 +415,64 @@ test "a folder that became a link can't lead to another disk, even in an unopene
   is_opened = refused is :top_folder and stage is :opening
   expect found
     == ["a", "b", if is_opened { "not entering a" } else { "unread a: denied" }, "not entering b"]
+}
+
+test "a resumed walk doesn't enter another disk, even if the earlier one had" {
+  add_files(["a/j/x", "a/k/m/x", "a/k/x", "a/k/y", "a/l/x", "b/y"])
+  Fs.mount("top/a")
+  lines = each("a/ b/", "a/ b/ a/j/", "a/ b/ !a", "a/ b/ a/j/ a/k/ a/l/ a/j/x a/k/m/ a/k/x")
+  walker = walker_after(lines, is_one_disk: true)
+  in_setup = Disk.open.calls.size
+  expect resume(walker) == ["not entering a", "b/y"]
+  expect Disk.open.calls.size - in_setup == 2  // Those are the top and b.
+}
+
+test "nor does it list the top's own disk where that's mounted below another" {
+  add_files(["a/same/x", "a/same/y", "b"])
+  walker = walker_after("a/ b a/same/ a/same/x", is_one_disk: true)
+  :ok(details) = FileInfo.stat(:path("top/a"), false) else panic("it's there")
+  var resumed = walker
+  while resumed.stage != :checking_disk {
+    _ = resumed.step()
+    while resumed.copy_line() is not none {}
+  }
+
+  FileInfo.stat.answer_next(:ok(Metadata { ..details, device: details.device + 1 }))
+  expect resume(resumed) == ["not entering a"]
+}
+
+test "a folder on another disk whose turn is over isn't named again" {
+  add_files(["a/x", "b/x", "b/y", "c/x"])
+  for folder in ["a", "c"] { Fs.mount("top/{folder}") }
+  expect resume(walker_after("a/ b/ c/ b/x", is_one_disk: true)) == ["b/y", "not entering c"]
+}
+
+test "on one disk too, a folder that's still to be walked may have gone, or become a file or a link" {
+  add_files(["b", "d/new"])
+  Fs.mount("top/b")
+  file_details.make_symlink("d", "top/c")
+  expect resume(walker_after("a/ b/ c/ d/", is_one_disk: true))
+    == ["vanished", "vanished", "unread c: denied", "d/new"]
+  expect resume(walker_after("c/ c/k/ c/k/x", is_one_disk: true)) == ["unread c/k: denied"]
+}
+
+test "a resumed walk opens no anchor on another disk, however deep that's mounted" {
+  set_time_limit(120s)
+  folders = List.filled_by(20, depth => "{"d".repeat(250)}/".repeat(depth + 1))
+  add_files(["{folders[19]}x", "{folders[19]}y"])
+  mounted_at = each(none, some(0), some(8), some(9), some(17), some(19))
+  if mounted_at is some(depth) { Fs.mount("top/{folders[depth].trim_suffix("/")}") }
+  walker = walker_after("{folders.join(" ")} {folders[19]}x", is_one_disk: true)
+  in_setup = Disk.open.calls.size
+  found = resume(walker)
+
+  // It opens the top, the anchors at depths 8 and 17, and the last folder.
+  reached = mounted_at else 20
+  expect Disk.open.calls.size - in_setup == 1 + [8, 17, 19].count(depth => depth < reached)
+  expect found == [
+    match mounted_at {
+      some(depth) => "not entering {folders[depth].trim_suffix("/")}"
+      none => "{folders[19]}y"
+    },
+  ]
 }
