@@ -32,10 +32,12 @@ pub fn Reference.new(is_named: Bool) -> Reference {
 // This is for good, since the lookups couldn't open any file that the walk might find.
 pub fn Reference.keep_to_name(edit self) { @target = :top_name }
 
-// Keeps some of this round's files on the disk that's being walked.
-pub fn Reference.consider(edit self, finding: Finding) {
+// Keeps some of this round's files on the disk that's being walked. A walk that stays on one disk
+// may still find a file that's mounted from another, whose lookups wouldn't feel the walk.
+pub fn Reference.consider(edit self, finding: Finding, only_disk: Int? = none) {
   :entry(path, details) = finding else return
   if not may_start_on_disk(details) { return }
+  if only_disk is some(disk) and details.device != disk { return }
 
   file = Found { path, device: details.device, modified: details.modified.seconds }
   if @candidates?.oldest.device != file.device { @candidates = Candidates { oldest: file } }

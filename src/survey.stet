@@ -439,7 +439,7 @@ fn Survey.try_step(edit self) -> Bool {
 
   finding = outcome else return false
   @inventory.add(finding)
-  @reference.consider(finding)
+  @reference.consider(finding, @walker.disk)
   if is_copying { @copy_lines() }
   @account.charge(if is_copying { :copying } else { :working }, Clock.monotonic())
   true

@@ -268,3 +268,12 @@ test "the estimate is for what's left, however quick the copying was" with Stder
     expect left * 0.8 - 0.5 <= seconds_in(estimate) <= left * 1.2 + 0.5
   }
 }
+
+test "on one disk, it doesn't pick a file that's mounted from another" {
+  is_one_disk = each(false, true)
+  for name in ["!own", "#mounted"] { Fs.write_file("top/{name}", "soup") }
+  Fs.mount("top/#mounted")
+  _ = survey_of(600, Settings { ..usual, is_one_disk })
+  expect Server.readings.last()?.target == if is_one_disk { "!own" } else { "#mounted" }
+  expect Server.readings.any(reading => reading.target == "#mounted") != is_one_disk
+}

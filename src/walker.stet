@@ -68,7 +68,8 @@ pub type Walker {
   pub readonly has_missed: ProofOnly<Bool> = proof_only(false),  // something couldn't be read
   top: Path,
   is_one_disk: Bool,
-  disk: Int? = none,  // the top's device, once it's known, if the walk is to stay on that
+  // the top's device, once it's known, if the walk is to stay on it
+  pub readonly disk: Int? = none,
   checked_size: Size = 0,  // how much of the current folder's prefix was found to be on that disk
   other_disk_size: Size? = none,  // how much of it leads to a folder on another, which was named
   earlier: Earlier?,  // until it has been copied
