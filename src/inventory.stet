@@ -23,7 +23,7 @@ pub fn Inventory.new() -> Inventory { Inventory {} }
 pub fn Inventory.add(edit self, finding: Finding) {
   claim @paths == old @paths + walker.paths_in(finding)
   claim @unreadable == old @unreadable + if walker.is_unreadable(finding) { 1 } else { 0 }
-  claim if walker.is_unreadable(finding) { Log.line called }
+  claim if walker.is_unreadable(finding) or finding is :other_disk(_) { Log.line called }
 
   // An entry or an unread folder adds one line, which has its path. Nothing else adds any.
   claim match finding {

@@ -79,9 +79,11 @@ claim before home.start_again_if_home(folder) {
     and any cli.read<Options>(_, _, _, _, _) returned options { folder == options.folder.path() }
 }
 
-// The folder that's walked is the one that was named.
-claim before Walker.new(top, _, _) {
-  any cli.read<Options>(_, _, _, _, _) returned options { top == options.folder.path() }
+// The folder that's walked is the one that was named, and it stays on one disk just if asked to.
+claim before Walker.new(top, _, is_one_disk) {
+  any cli.read<Options>(_, _, _, _, _) returned options {
+    top == options.folder.path() and is_one_disk == options.one_disk
+  }
 }
 
 // The earlier inventory is the one that was named, and is only opened once.

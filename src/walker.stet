@@ -43,12 +43,12 @@ pub type Finding =
 
 type Stage =
   | opening_top
-  | finding_disk
+  | finding_disk  // asking for the top's device
   | listing_top
   | checking_top  // in place of listing it, in a resumed walk
   | copying
-  | anchoring  // opening a folder on the way to the current one
-  | checking_disk
+  | anchoring         // opening a folder on the way to the current one
+  | checking_disk     // asking for that of the current folder, or of one on the way
   | below_other_disk  // the earlier inventory led here
   | opening
   | rechecking_disk
@@ -57,22 +57,28 @@ type Stage =
   | examining
   | finished
 
+// What's known of the way to the current folder. Each size is that of a folder's prefix.
+type Clearance =
+  | any_disk          // the walk needn't stay on one
+  | up_to(Size)       // this folder and those above it are on the top's disk
+  | other_disk(Size)  // this one isn't, and has been named
+
 // An open folder, from which those below it are opened.
 type Anchor { folder: OpenFile, prefix_size: Size }
 
 // A folder that the walk has opened, and where in the tree it was.
 spec data Opened { id: FileId, prefix: List<u8> }
 
+// What the system said of a folder's device. It has an id if the folder was open.
+spec data Check { id: FileId?, prefix: List<u8>, device: Int }
+
 pub type Walker {
   pub readonly operations: Int = 0,
   pub readonly has_missed: ProofOnly<Bool> = proof_only(false),  // something couldn't be read
   top: Path,
-  is_one_disk: Bool,
-  // the top's device, once it's known, if the walk is to stay on it
-  pub readonly disk: Int? = none,
-  checked_size: Size = 0,  // how much of the current folder's prefix was found to be on that disk
-  other_disk_size: Size? = none,  // how much of it leads to a folder on another, which was named
-  earlier: Earlier?,  // until it has been copied
+  clearance: Clearance,
+  pub readonly disk: Int? = none,  // the top's device, if the walk is to stay on it
+  earlier: Earlier?,               // until it has been copied
   stage: Stage = :opening_top,
   pub readonly route: Route = Route.new(),
   folder: OpenFile? = none,
@@ -82,6 +88,7 @@ pub type Walker {
   likely_subfolders: Int = 0,  // as the current folder's listing says, for the estimate
   is_known_unread: Bool = false,  // the earlier inventory says so of the current folder
   opened: ProofOnly<List<Opened>> = proof_only([]),
+  last_check: ProofOnly<Check?> = proof_only(none),
 }
   claim if @folder is some(folder) {
     @opened.has(Opened { id: folder.id(), prefix: @route.prefix })
@@ -93,6 +100,68 @@ pub type Walker {
     @route.names.is_empty()
   }
   claim if @is_known_unread { @has_missed }
+  claim if not @has_begun() { @route.prefix.is_empty() }
+  claim if @stage is not :finding_disk | :copying | :rechecking_disk | :reading | :examining {
+    @folder is none
+  }
+  claim @has_checked_its_way()
+
+// Each stage has had the checks that it needs.
+spec fn Walker.has_checked_its_way(self) -> Bool {
+  prefix = @route.prefix
+  match @clearance {
+    :any_disk => @stage is not :finding_disk | :checking_disk | :below_other_disk | :rechecking_disk
+    :up_to(size) => size <= prefix.size
+      and (@disk is none) == (@stage is :opening_top | :finding_disk)
+      and every anchor in @anchors { anchor.prefix_size <= size }
+      and @is_cleared_for_stage(size)
+    :other_disk(size) => @stage is :below_other_disk | :examining | :finished
+      and @is_beyond_disk(prefix)
+      and @last_check is some(check)
+      and check.prefix.size == size
+  }
+}
+
+spec fn Walker.is_cleared_for_stage(self, checked: Size) -> Bool {
+  prefix = @route.prefix
+  is_whole = checked == prefix.size
+  may_read = is_whole and @may_read(@folder_id(), prefix)
+  match @stage {
+    :opening_top | :finding_disk | :finished => true
+    :listing_top | :listing | :reading => may_read
+    :checking_top | :copying => checked == 0 and (@folder is none or may_read)
+    :anchoring => (may_read or not is_whole)
+      and missing_anchor(@anchors, prefix) is some(size)
+      and size <= checked
+    :checking_disk => not is_whole
+    :below_other_disk => false
+    :opening => prefix.is_empty() or may_read
+    :rechecking_disk => is_whole
+    :examining => @folder is none or is_whole
+  }
+}
+
+spec fn Walker.folder_id(self) -> FileId? {
+  if @folder is some(folder) { folder.id() } else { none }
+}
+
+// The walk may leave its disk, or else the latest check was of this folder, and found it on that.
+spec fn Walker.may_read(self, id: FileId?, prefix: [u8]) -> Bool {
+  not @is_one_disk()
+    or @last_check is some(check)
+      and check.id == id
+      and check.prefix == prefix
+      and check.device == @disk
+}
+
+// The latest check found this folder, or one above it, on a disk that the walk is to keep out of.
+spec fn Walker.is_beyond_disk(self, prefix: [u8]) -> Bool {
+  @is_one_disk()
+    and @last_check is some(check)
+    and check.prefix.is_prefix_of(prefix)
+    and @disk is some(disk)
+    and check.device != disk
+}
 
 spec fn Walker.has_anchors_on_route(self) -> Bool {
   every anchor in @anchors {
@@ -104,10 +173,12 @@ spec fn Walker.has_anchors_on_route(self) -> Bool {
 }
 
 pub fn Walker.new(top: Path, take earlier: Earlier? = none, is_one_disk: Bool = false) -> Walker {
-  claim result.top == top
+  claim result.top == top and result.is_one_disk() == is_one_disk
 
-  Walker { top, is_one_disk, earlier }
+  Walker { top, clearance: if is_one_disk { :up_to(0) } else { :any_disk }, earlier }
 }
+
+fn Walker.is_one_disk(self) -> Bool { @clearance is not :any_disk }
 
 pub fn Walker.is_finished(self) -> Bool { @stage is :finished }
 
@@ -138,12 +209,16 @@ pub fn Walker.step(edit self) -> Finding {
     Disk.read_at,
   ]
   claim before Disk.open(_, mode, _) { mode is :read }
-  claim before FileInfo.stat(_, follow) { not follow }
+  claim before FileInfo.stat(at, follow) {
+    not follow or (old self).is_one_disk() and at is :path(whole) and whole == as_folder(old @top)
+  }
+
   claim before Disk.read_at(_, _, into) { into.size <= 64 << 10 }
 
   // Each call is about the place that the route has come to, in a way that can't leave the tree.
   spec prefix = old @route.prefix
   spec next_path = prefix + ((old @route.names).last() else [])
+  spec is_checking = old @stage is :finding_disk | :checking_disk | :rechecking_disk
   spec to_open = if old @stage is :anchoring {
     prefix[..missing_anchor(old @anchors, prefix) else 0]
   } else {
@@ -152,7 +227,10 @@ pub fn Walker.step(edit self) -> Finding {
 
   claim before Disk.open(at, _, _) { (old self).leads_to(at, to_open) }
   claim before Fs.list(at) { (old self).leads_to(at, prefix) }
-  claim before FileInfo.stat(at, _) { (old self).leads_to(at, next_path) }
+  claim before FileInfo.stat(at, _) {
+    (old self).leads_to(at, if is_checking { (old self).prefix_to_check() } else { next_path })
+  }
+
   claim before FileInfo.read_names(folder, _) {
     (old @opened).has(Opened { id: folder.id(), prefix })
   }
@@ -162,6 +240,30 @@ pub fn Walker.step(edit self) -> Finding {
       @opened == old @opened + [Opened { id: folder.id(), prefix: to_open }]
     }
 
+  // On one disk, a folder is only opened, and only read, once a check has found it on that disk.
+  claim before Disk.open(_, _, _) {
+    prefix.is_empty() or old @stage is :anchoring or (old self).may_read(none, prefix)
+  }
+
+  claim before FileInfo.read_names(folder, _) { (old self).may_read(folder.id(), prefix) }
+  claim before Fs.list(_) { (old self).may_read(none, prefix) }
+
+  // A check has the system's answer, and the disk is the one that the top's first check gave.
+  claim @last_check == old @last_check or @last_check is some(check) and (old self).was_told(check)
+  claim @disk == old @disk
+    or old @disk is none
+      and @last_check is some(check)
+      and (old self).was_told(check)
+      and check.prefix.is_empty()
+      and @disk == check.device
+
+  claim if succeeds and result is :other_disk(path) {
+    @is_beyond_disk(prefix)
+      and @last_check is some(check)
+      and path == line.folder_path(check.prefix)
+  }
+
+  claim @is_one_disk() == (old self).is_one_disk()
   claim @top == old @top and @route.history.copied == (old @route).history.copied
   claim if succeeds {
     every path in paths_in(result) { path == next_path }
@@ -203,7 +305,7 @@ pub fn Walker.step(edit self) -> Finding {
       and (details.kind != :folder or @route.history.folders.has(path))
   }
 
-  // A folder's names are read to the end, unless it's gone or that's reported.
+  // A folder's names are read to the end, unless it's gone or off the disk, or that's reported.
   claim @route.history.entered == before.entered
     or @route.history.entered == before.entered + [@route.prefix] and @route.is_reading
   claim if succeeds and old @route.is_reading {
@@ -211,6 +313,8 @@ pub fn Walker.step(edit self) -> Finding {
       or has_no_more_names()
       or result is :unread_folder(_, _)
       or old @is_known_unread
+      or is_checking and is_no_folder()
+      or @is_beyond_disk(prefix)
   }
 
   finding = match @stage {
@@ -275,30 +379,69 @@ spec fn has_no_more_names() -> Bool {
     or Disk.open returned :failed(:missing | :not_folder)
 }
 
+spec fn is_no_folder() -> Bool {
+  FileInfo.stat returned :failed(:missing | :not_folder)
+    or FileInfo.stat_of returned :failed(:missing | :not_folder)
+    or any FileInfo.stat(_, _) returned :ok(details) { details.kind is not :folder | :link }
+}
+
+spec fn Walker.was_told(self, check: Check) -> Bool {
+  match check.id {
+    some(id) => any FileInfo.stat_of(folder) returned :ok(details) {
+      folder.id() == id
+        and @opened.has(Opened { id, prefix: check.prefix })
+        and details.device == check.device
+    }
+    none => any FileInfo.stat(at, _) returned :ok(details) {
+      @leads_to(at, check.prefix) and details.device == check.device
+    }
+  }
+}
+
 fn Walker.open_top(edit self) -> Finding {
   proved require @stage is :opening_top
 
   match Disk.open(@locate(@route.prefix), :read, :default) {
-    :ok(folder) => @keep_open(folder)
-    :failed(:denied) => {}
+    :ok(folder) => @end_opening(folder)
+    :failed(:denied) => @end_opening(none)
     :failed(reason) => fail io.error(@top, reason)
   }
 
-  @stage = if @is_one_disk { :finding_disk } else { @top_stage() }
   :nothing
 }
 
 fn Walker.find_disk(edit self) -> Finding {
   proved require @stage is :finding_disk
 
-  details = @examine_folder([]) catch reason { fail io.error(@top, reason) }
-  @disk = details.device
-  @stage = @top_stage()
+  device = @ask_device() catch reason { fail io.error(@top, reason) }
+  @stage = @reading_stage(is_open: @folder is not none)
+  @disk = device
   :nothing
 }
 
-// Examines the open folder, or else the one with this prefix. Only the top may be a link.
-fn Walker.examine_folder(self, prefix: [u8]) -> Metadata {
+// That of the first folder on the way that hasn't been checked, or else of the current one.
+fn Walker.prefix_to_check(self) -> [u8] {
+  claim result.is_prefix_of(@route.prefix)
+  claim if @clearance is :up_to(checked) { result.size >= checked }
+
+  :up_to(size) = @clearance else return @route.prefix
+  slash = @route.prefix[size..].find('/') else return @route.prefix
+  @route.prefix[..size + slash + 1]
+}
+
+fn Walker.ask_device(edit self) -> Int {
+  proved require @stage is :finding_disk | :checking_disk | :rechecking_disk
+  claim if succeeds {
+    @last_check == Check { id: @folder_id(), prefix: @prefix_to_check(), device: result }
+  }
+
+  device = @examine_folder().device
+  @last_check = proof_only(some(Check { id: @folder_id(), prefix: @prefix_to_check(), device }))
+  device
+}
+
+// Only the top may be a link.
+fn Walker.examine_folder(self) -> Metadata {
   if @folder is some(folder) {
     return match FileInfo.stat_of(folder) {
       :ok(details) => details
@@ -306,20 +449,13 @@ fn Walker.examine_folder(self, prefix: [u8]) -> Metadata {
     }
   }
 
-  match FileInfo.stat(@locate(prefix), prefix.is_empty()) {
+  prefix = @prefix_to_check()
+  at: At = if prefix.is_empty() { :path(as_folder(@top)) } else { @locate(prefix) }
+  match FileInfo.stat(at, prefix.is_empty()) {
     :ok(details) if details.kind is :folder => details
     // This is what opening it would have said.
     :ok(details) => fail if details.kind is :link { FsError.denied } else { FsError.not_folder }
     :failed(reason) => fail reason
-  }
-}
-
-// How the top's turn goes on, whether or not it could be opened.
-fn Walker.top_stage(self) -> Stage {
-  if @folder is none {
-    if @earlier is none { :listing_top } else { :checking_top }
-  } else {
-    if @earlier is none { :reading } else { :copying }
   }
 }
 
@@ -342,7 +478,11 @@ fn Walker.read_earlier(edit self) -> Finding {
   source.read_piece()
   if source.is_at_end {
     @earlier = none
-    @stage = if @folder is none { @approach_stage() } else { :reading }
+    @stage = if @folder is none {
+      approach_stage(@anchors, @route.prefix, @clearance)
+    } else {
+      :reading
+    }
   }
 
   :nothing
@@ -381,7 +521,7 @@ fn Walker.follow(edit self, record: Record) {
     invariant @stage is :copying and @has_missed == old @has_missed
     invariant @route.history.listed == old @route.history.listed
 
-    @spared += operations_per_folder + if @is_one_disk { disk_checks_per_folder } else { 0 }
+    @spared += operations_per_folder + if @is_one_disk() { disk_checks_per_folder } else { 0 }
     @start_examining()
     @move_on()
     if @is_finished() { fail Flaw.out_of_order }
@@ -421,15 +561,28 @@ fn as_folder(path: Path) -> Path {
   if path.display().ends_with("/.") { path } else { "{path}/" }
 }
 
-// What comes next on the way to the current folder. An anchor is checked before it's opened, too.
-fn Walker.approach_stage(self) -> Stage {
-  if @other_disk_size is not none { return :below_other_disk }
-  size = missing_anchor(@anchors, @route.prefix) else return @opening_stage()
-  if @is_one_disk and @checked_size < size { :checking_disk } else { :anchoring }
+// What comes next on the way to a folder. An anchor is checked before it's opened, too.
+fn approach_stage(anchors: [Anchor], prefix: [u8], clearance: Clearance) -> Stage {
+  if clearance is :other_disk(_) { return :below_other_disk }
+  size = missing_anchor(anchors, prefix) else return opening_stage(prefix, clearance)
+  if clearance.falls_short_of(size) { :checking_disk } else { :anchoring }
 }
 
-fn Walker.opening_stage(self) -> Stage {
-  if @is_one_disk and @checked_size < @route.prefix.size { :checking_disk } else { :opening }
+fn opening_stage(prefix: [u8], clearance: Clearance) -> Stage {
+  if clearance.falls_short_of(prefix.size) { :checking_disk } else { :opening }
+}
+
+fn Clearance.falls_short_of(self, prefix_size: Size) -> Bool {
+  self is :up_to(size) and size < prefix_size
+}
+
+// What's left of it once the walk has gone back up to a folder.
+fn Clearance.back_at(self, prefix_size: Size) -> Clearance {
+  if self is :up_to(size) | :other_disk(size) and size > prefix_size {
+    :up_to(prefix_size)
+  } else {
+    self
+  }
 }
 
 // A resumed walk hasn't opened the folders above the current one. This is the size of the prefix of
@@ -449,77 +602,96 @@ fn Walker.open_anchor(edit self) -> Finding {
       @opened =
         proof_only(@opened + [Opened { id: folder.id(), prefix: @route.prefix[..prefix_size] }])
       @anchors.push(Anchor { folder, prefix_size })
-      @stage = @approach_stage()
+      @stage = approach_stage(@anchors, @route.prefix, @clearance)
     }
     :failed(:missing | :not_folder) => {
       @start_examining()
       return :vanished
     }
     // The current folder may still be in reach, and is reported if it isn't.
-    :failed(_) => @stage = @opening_stage()
+    :failed(_) => @stage = opening_stage(@route.prefix, @clearance)
   }
 
   :nothing
 }
 
-// Checks the first folder on the way that hasn't been checked, or the current one again.
 fn Walker.check_disk(edit self) -> Finding {
   proved require @stage is :checking_disk | :rechecking_disk
 
-  size = if @stage is :checking_disk {
-    @checked_size + 1 + (@route.prefix[@checked_size..].find('/') else panic("it ends in one"))
-  } else {
-    @route.prefix.size
-  }
-
-  details = @examine_folder(@route.prefix[..size]) catch reason {
+  size = @prefix_to_check().size
+  device = @ask_device() catch reason {
     @leave_unread()
     return @folder_failure(reason)
   }
 
-  if details.device != @disk {
+  if device != @disk {
     @leave_unread()
-    @other_disk_size = size
+    @clearance = :other_disk(size)
     return :other_disk(line.folder_path(@route.prefix[..size]))
   }
 
-  @checked_size = size
-  @stage = if @stage is :checking_disk { @approach_stage() } else { @reading_stage() }
+  @stage = if @stage is :checking_disk {
+    approach_stage(@anchors, @route.prefix, :up_to(size))
+  } else {
+    @reading_stage(is_open: @folder is not none)
+  }
+
+  @clearance = :up_to(size)
   :nothing
 }
 
 fn Walker.leave_unread(edit self) {
-  proved require @route.is_reading
+  proved require @stage is :checking_disk | :below_other_disk | :rechecking_disk
 
-  @folder = none
   @start_examining()
+  @folder = none
 }
 
 fn Walker.open_subfolder(edit self) -> Finding {
   proved require @stage is :opening
 
   match Disk.open(@locate(@route.prefix), :read, :default) {
-    :ok(folder) => @keep_open(folder)
-    :failed(:denied) => {}
+    :ok(folder) => @end_opening(folder)
+    :failed(:denied) => @end_opening(none)
     :failed(reason) => {
       @start_examining()
       return @folder_failure(reason)
     }
   }
 
-  @stage = if @is_one_disk { :rechecking_disk } else { @reading_stage() }
   :nothing
 }
 
-fn Walker.reading_stage(self) -> Stage {
-  if @folder is none { :listing } else { :reading }
+// There's no folder if opening it was denied.
+fn Walker.end_opening(edit self, take folder: OpenFile?) {
+  proved require @stage is :opening_top | :opening
+
+  @stage = if not @is_one_disk() {
+    @reading_stage(is_open: folder is not none)
+  } else if @has_begun() {
+    :rechecking_disk
+  } else {
+    :finding_disk
+  }
+
+  if folder is some(open) {
+    @opened = proof_only(@opened + [Opened { id: open.id(), prefix: @route.prefix }])
+  }
+
+  @folder = folder
 }
 
-fn Walker.keep_open(edit self, take folder: OpenFile) {
-  proved require @route.is_reading
+// How a folder's turn goes on, once nothing keeps it from being read.
+fn Walker.reading_stage(self, is_open: Bool) -> Stage {
+  if @has_begun() {
+    return if is_open { :reading } else { :listing }
+  }
 
-  @opened = proof_only(@opened + [Opened { id: folder.id(), prefix: @route.prefix }])
-  @folder = folder
+  if @earlier is none {
+    return if is_open { :reading } else { :listing_top }
+  }
+
+  if is_open { :copying } else { :checking_top }
 }
 
 fn Walker.read_names(edit self) -> Finding {
@@ -565,7 +737,7 @@ fn list_names(folder: At) -> List<List<u8>> {
 }
 
 fn Walker.start_examining(edit self) {
-  proved require @route.is_reading
+  proved require @route.is_reading and @stage is not :opening_top | :finding_disk
 
   @route.end_names()
   @stage = :examining
@@ -605,6 +777,7 @@ fn Walker.move_on(edit self) {
   proved require @stage is :examining and @route.names.is_empty()
   claim @route.history == old @route.history
     or @route.is_reading and @route.history == (old @route.history).after_entering(@route.prefix)
+  claim @is_one_disk() == (old self).is_one_disk()
 
   @route.turn_to_subfolders(@operations + @spared)
   @likely_subfolders = 0
@@ -614,18 +787,17 @@ fn Walker.move_on(edit self) {
   }
 
   while not @route.is_finished() {
-    invariant @has_anchors_on_route()
+    invariant @has_anchors_on_route() and @is_one_disk() == (old self).is_one_disk()
 
     if @route.enter_subfolder() {
       @folders_entered += 1
-      @stage = @approach_stage()
+      @stage = approach_stage(@anchors, @route.prefix, @clearance)
       return
     }
 
     @route.leave_folder()
     @anchors.retain(anchor => anchor.prefix_size <= @route.prefix.size)
-    @checked_size = min(@checked_size, @route.prefix.size)
-    if @other_disk_size is some(size) and size > @route.prefix.size { @other_disk_size = none }
+    @clearance = @clearance.back_at(@route.prefix.size)
   }
 
   @stage = :finished
