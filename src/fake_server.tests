@@ -21,6 +21,10 @@ pub type Noise =
   | short_bursts  // for about a second in six, all lookups take five times as long
   | long_bursts   // for a third of the time, they take twice as long
 
+// Holds up the disk for `burst` at a time. It begins every `period` by the clock if it's on a
+// timer, and otherwise at random, after a half to one and a half times that.
+pub data Neighbor { period: Duration, burst: Duration, next_at: Duration, is_on_timer: Bool = true }
+
 pub shared type FakeServer {
   pub doubling_rate: Int? = none,  // at this rate, the walker makes lookups take twice as long
   pub feels_walker_from: Duration = 0s,
@@ -29,6 +33,7 @@ pub shared type FakeServer {
   pub scatter: Int = 0,  // lookups take up to this many percent longer, by chance
   pub noise: Noise = :quiet,
   pub is_in_burst: Bool = false,
+  pub neighbor: Neighbor? = none,
   pub loses_reference_at: Duration? = none,  // from then on, the first reference is missing
   pub barred_from: Duration = forever,  // from then on, only a lookup by name finds anything
   pub reaches: Map<Text, Reach> = Map(),  // how far a lookup of each path gets, if not to the disk
@@ -38,6 +43,7 @@ pub shared type FakeServer {
 }
 
 pub port Server {
+  wait_for_disk() -> Duration
   answer(target: Str, is_by_name: Bool) -> Lookup
 }
 
@@ -55,13 +61,27 @@ pub FakeLookups is Lookups {
     is_by_name: Bool,
   ) -> Lookups.time {
     _ = tasks.sleep(@fixed_delay else delay)
-    :ok(Server.answer(below.utf8_lossy(), is_by_name))
+    lookup = Server.answer(below.utf8_lossy(), is_by_name)
+    waited = Server.wait_for_disk()
+    if waited > 0s { _ = tasks.sleep(waited) }
+    :ok(Lookup { ..lookup, time: lookup.time + waited.micros() * 1000 })
   }
 
   fn is_home(self, _path: [u8]) -> Bool { false }
 }
 
 pub FakeServer is Server {
+  fn wait_for_disk(edit self) -> Duration {
+    edit neighbor = @neighbor else return 0s
+    at = @readings[@readings.size - 1].at
+    while neighbor.next_at + neighbor.burst <= at {
+      percent = if neighbor.is_on_timer { 100 } else { 50 + Random.below(101) }
+      neighbor.next_at += neighbor.period * percent / 100
+    }
+
+    if at < neighbor.next_at { 0s } else { neighbor.next_at + neighbor.burst - at }
+  }
+
   fn answer(edit self, target: Str, is_by_name: Bool) -> Lookup {
     now = Clock.monotonic()
     started = @started else now

@@ -8,7 +8,7 @@ import unix { Entry, FakeStderr }
 import ./account { Cause }
 import ./line
 import ./fake_server {
-  AnyName, ColdDisk, FakeLookups, FakeServer, Noise, Server, busiest_second, rate_between,
+  AnyName, ColdDisk, FakeLookups, FakeServer, Neighbor, Noise, Server, busiest_second, rate_between,
 }
 
 with Fs, Disk, FileInfo, FileControl = FakeDisk.new(),
@@ -148,8 +148,8 @@ test "however it's held up, it puts no more time down to its pace than that aske
   expect waited <= 303 * (5 + 2)
 }
 
-// Walks a folder that's too large to finish, and is held up so that it reaches 85% of its pace.
-fn ten_busy_minutes(settings: Settings) -> Survey {
+// Walks a folder that's too large to finish, until `meanwhile` returns.
+fn unfinished_survey(settings: Settings, meanwhile: fn()) -> Survey {
   sim.set_max_delay(0ms)
   io.make_folders("top")
   names = List.filled_by(settings.ceiling * 450, number => Entry {
@@ -165,13 +165,19 @@ fn ten_busy_minutes(settings: Settings) -> Survey {
       () => survey.run(grants.readable("top"), grants.readable("named")) catch _ {
         panic("it gave up")
       },
-      () => tasks.limit_waits(10m, () => hold_up(45ms, 225ms)),
+      () => meanwhile(),
     )
   }
 
   taken = Clock.monotonic() - started
-  expect taken >= 10m
   expect Cause.all.sum(cause => survey.account.spent(cause).micros()) == taken.micros()
+  survey
+}
+
+// It's held up, so that it reaches 85% of its pace.
+fn ten_busy_minutes(settings: Settings) -> Survey {
+  survey = unfinished_survey(settings, () => tasks.limit_waits(10m, () => hold_up(45ms, 225ms)))
+  expect survey.account.elapsed() >= 10m
   survey
 }
 
@@ -204,6 +210,28 @@ test "however uneven a slowness that isn't its own, it keeps half its speed, and
   // At its ceiling it would reach 170 a second, for three quarters of the time.
   expect survey.inventory.listed * 2 >= 170 * 450
   expect survey.account.spent(:own_slowdown) < 2m
+}
+
+fn survey_beside(neighbor: Neighbor, ceiling: TotalCeiling, length: Duration) -> Survey {
+  Server.neighbor = neighbor
+  unfinished_survey(Settings { ..usual, ceiling }, () => _ = tasks.sleep(length))
+}
+
+test "a neighbor that holds up the disk every 2 s doesn't stop the walk" {
+  set_time_limit(120s)
+  neighbor = Neighbor { period: 2s, burst: 100ms, next_at: each(200ms, 700ms, 1200ms, 1700ms) }
+  survey = survey_beside(neighbor, ceiling: 200, length: 200s)
+
+  // On an idle server it would reach 160 a second, for three quarters of the time.
+  expect survey.inventory.listed * 2 >= 160 * 150
+}
+
+test "nor does it hide the walk's harm" {
+  set_time_limit(120s)
+  Server.doubling_rate = 40  // At 160 operations a second, lookups take five times as long.
+  neighbor = Neighbor { period: 2s, burst: 100ms, next_at: each(200ms, 700ms, 1200ms, 1700ms) }
+  _ = survey_beside(neighbor, ceiling: 200, length: 200s)
+  expect rate_between(Server.readings, 100s, 195s) <= 40
 }
 
 // The top has these folders, with 100 files each, and the last three are still to be walked. Its
