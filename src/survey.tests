@@ -8,7 +8,8 @@ import unix { Entry, FakeStderr }
 import ./account { Cause }
 import ./line
 import ./fake_server {
-  AnyName, ColdDisk, FakeLookups, FakeServer, Neighbor, Noise, Server, busiest_second, rate_between,
+  AnyName, ColdDisk, FakeLookups, FakeServer, Neighbor, Noise, Reading, Server, busiest_second,
+  rate_between,
 }
 
 with Fs, Disk, FileInfo, FileControl = FakeDisk.new(),
@@ -152,7 +153,7 @@ test "however it's held up, it puts no more time down to its pace than that aske
 fn unfinished_survey(settings: Settings, meanwhile: fn()) -> Survey {
   sim.set_max_delay(0ms)
   io.make_folders("top")
-  names = List.filled_by(settings.ceiling * 450, number => Entry {
+  names = List.filled_by(max(settings.ceiling * 450, 100_000), number => Entry {
     name: copy "{number}".bytes,
     kind: :file,
   })
@@ -212,7 +213,9 @@ test "however uneven a slowness that isn't its own, it keeps half its speed, and
   expect survey.account.spent(:own_slowdown) < 2m
 }
 
-fn survey_beside(neighbor: Neighbor, ceiling: TotalCeiling, length: Duration) -> Survey {
+fn survey_beside(neighbor: Neighbor?, ceiling: TotalCeiling, length: Duration) -> Survey {
+  Server.started = none
+  Server.readings = []
   Server.neighbor = neighbor
   unfinished_survey(Settings { ..usual, ceiling }, () => _ = tasks.sleep(length))
 }
@@ -232,6 +235,44 @@ test "nor does it hide the walk's harm" {
   neighbor = Neighbor { period: 2s, burst: 100ms, next_at: each(200ms, 700ms, 1200ms, 1700ms) }
   _ = survey_beside(neighbor, ceiling: 200, length: 200s)
   expect rate_between(Server.readings, 100s, 195s) <= 40
+}
+
+// What four walks of a hundred rounds list in all, if they start half a second apart.
+fn listed_beside(period: Duration, ceiling: TotalCeiling, is_on_timer: Bool) -> Int {
+  [200ms, 700ms, 1200ms, 1700ms].sum(next_at => {
+    neighbor = Neighbor { period, burst: 100ms, next_at, is_on_timer }
+    survey_beside(neighbor, ceiling, length: 200s * 200 / ceiling).inventory.listed
+  })
+}
+
+// These periods fit into a round, or into a few gaps between lookups, at one ceiling or another.
+test "beside a timer it lists about as much as beside random gaps, harmful or not" {
+  set_time_limit(120s)
+  ceiling: TotalCeiling = each(10, 50, 200)
+  period = each(800ms, 1600ms, 2s)
+  Server.doubling_rate = each(none, some(ceiling / 5))
+  timed = listed_beside(period, ceiling, is_on_timer: true)
+  untimed = listed_beside(period, ceiling, is_on_timer: false)
+  expect timed * 3 >= untimed * 2 and timed * 2 <= untimed * 3
+}
+
+// When each pause began, as the server saw it: the walker examined nothing for five lookups.
+fn pause_times(readings: [Reading]) -> List<Duration> {
+  readings.chunks_by(reading => reading.examined).filter_map(run => run.get(5)?.at)
+}
+
+test "its pauses fall in every part of a timer's period, whatever that is" {
+  set_time_limit(120s)
+  ceiling: TotalCeiling = each(50, 200, 250)
+  _ = survey_beside(none, ceiling, length: 10m * 200 / ceiling)
+  pauses = pause_times(Server.readings).map(at => at.ms())
+  expect pauses.size >= 280
+
+  for period in 50..=20_000 {
+    var quarters = [0; 4]
+    for at in pauses { quarters[at % period * 4 / period] += 1 }
+    expect quarters.all(count => count * 10 >= pauses.size)
+  }
 }
 
 // The top has these folders, with 100 files each, and the last three are still to be walked. Its
