@@ -24,6 +24,8 @@
 11. A resumed walk is never called complete if any part of it couldn't read something.
 12. Whatever the FILE of `--resume` holds, it never leads the walk out of my folder, or over my ceiling.
 13. With `--one-disk`, it reads no folder on another disk.
+14. A neighbor's timer can neither stop the walk nor hide its harm. Whatever its period, the walk behaves
+    as it does when the same bursts come at random gaps.
 
 ## Other rules
 - An operation is opening a folder, reading one batch of its names, examining one entry, reading up to
@@ -76,6 +78,8 @@
 - Reading a folder, or a reference that belongs to someone else, may update its time of access.
 - A fifth of the ceiling, from 1 to 50 a second, is kept for lookups, so the lowest ceiling is 2.
   Below a ceiling of 250, work and pauses last longer, to get as many lookups.
+- The first stretch of work is of the usual length, and each later one from a quarter of that to one and
+  three quarters. So lines of progress come at uneven times.
 - A walk starts at no more than 200 operations a second. For a dozen rounds after causing a slowdown,
   it only creeps once it's near the pace that did so.
 - The recent rounds start afresh when the lookups move to another reference.

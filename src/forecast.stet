@@ -45,6 +45,11 @@ pub fn Forecast.new(now: MonotonicTime, done: Int = 0) -> Forecast {
   Forecast { marks: Deque.of([Mark { at: now, operations: done }]) }
 }
 
+// Counts the current round as this much longer than it is.
+pub fn Forecast.add_time(edit self, extra: Duration) {
+  for i in 0..@marks.size { @marks[i].at -= extra }
+}
+
 // Called after each round. Returns the time left, or none if no end is in sight at this speed.
 pub fn Forecast.update(edit self, now: MonotonicTime, done: Int, left: F64) -> Duration? {
   if @marks.size > recent_rounds { @marks.pop_front() }

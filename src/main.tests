@@ -13,10 +13,27 @@ import ./lookups { Lookup }
 
 with scenarios, Server = FakeServer {}, Lookups = FakeLookups { fixed_delay: 10ms }
 
-fn with_tool(scene: fn()) {
+data MiddlingRandom {}
+
+MiddlingRandom is Random {
+  forward bytes
+
+  fn below(self, n: Int) -> Int { max(n / 2, 0) }
+}
+
+// Each of its stretches is of the usual length, for tests of exact times.
+fn main_with_even_rounds() -> u8 {
+  with Random = MiddlingRandom {} { main() }
+}
+
+fn with_tool(scene: fn()) { with_program(() => main(), scene) }
+
+fn with_even_tool(scene: fn()) { with_program(() => main_with_even_rounds(), scene) }
+
+fn with_program(program: fn() -> u8, scene: fn()) {
   sim.set_max_delay(0ms)
   files: [(Str, [u8])] = [("top/menu", "soup"), ("top/orders/\"1\"\n", "")]
-  scenarios.run(main, autostart: false, files: files, () => {
+  scenarios.run(program, autostart: false, files: files, () => {
     Exec.register("ionice", Script {})
     scene()
   })
@@ -141,7 +158,7 @@ fn add_files(count: Int) {
 }
 
 test "a longer walk has a running estimate" {
-  with_tool(() => {
+  with_even_tool(() => {
     add_files(1000)
     lines = run_command("top --ceiling 250 --progress-every 2s").stderr.lines()
     expect lines[..2] == [
@@ -168,7 +185,7 @@ test "where the lookups may not read, it says so once, and lists the same by nam
 }
 
 test "it warns of a deadline that it will miss, and still finishes" {
-  with_tool(() => {
+  with_even_tool(() => {
     add_files(1000)
     late = run_command("top --ceiling 250 --deadline 5s")
     expect late.exit_code == 0 and late.stdout.lines().size == 1003

@@ -1,4 +1,4 @@
-// Takes reference lookups at a steady rate, under a ceiling of their own, and sums them up.
+// Takes reference lookups at random times, under a ceiling of their own, and sums them up.
 import tasks
 import ./ceiling { Ceiling, PerSecond }
 import ./lookups { Lookup, Nanos, Reach }
@@ -32,11 +32,18 @@ pub fn Sampler.sample<E>(
   loop {
     // The lookup that's still out when the time comes may be the slowest, so it's never dropped.
     taken.push(tasks.uncanceled(forever, () => @take_one(look_up)))
-    next = Clock.monotonic() + @interval() - max_delay / 2
+    next = Clock.monotonic() + @random_gap()
     if Timer.sleep(min(next, until) - Clock.monotonic()) is not :woke or next >= until { break }
   }
 
   summarize(taken)
+}
+
+// With the delay, this comes to between a half and one and a half times the usual interval. A
+// lookup that a neighbor held up ends with its burst, so at even gaps the next ones would all meet
+// that neighbor's timer at the same point.
+fn Sampler.random_gap(self) -> Duration {
+  @interval() / 2 + Random.below((@interval() - max_delay).micros()) * 1us
 }
 
 fn Sampler.take_one<E>(edit self, look_up: fn(Duration) -> Lookup fails E) -> Lookup {

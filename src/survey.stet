@@ -19,7 +19,7 @@ import ./walker { Walker }
 
 const max_lookups_per_second = 50
 
-// A stretch and a pause last long enough for about this many lookups.
+// A usual stretch, and every pause, last long enough for about this many lookups.
 const lookups_per_stretch = 60
 const lookups_per_pause = 15
 
@@ -135,7 +135,10 @@ pub fn Survey.run(edit self, top: grants.Readable, named: grants.Readable) {
   claim if succeeds and (old @inventory).unwritten.is_empty() { @inventory.unwritten.is_empty() }
 
   // Each stretch is judged, against a pause that follows it, before the next one begins.
-  claim before Survey.stretch(_, _, _) { Survey.stretch.calls.size == Survey.learn_from.calls.size }
+  claim before Survey.stretch(_, _, _, _) {
+    Survey.stretch.calls.size == Survey.learn_from.calls.size
+  }
+
   claim before Survey.learn_from(_, trial, _) {
     last Survey.stretch returned (working, _)
       and last Survey.pause returned paused
@@ -146,7 +149,7 @@ pub fn Survey.run(edit self, top: grants.Readable, named: grants.Readable) {
   }
 
   // That one runs at the pace that the judgment left.
-  claim before Survey.stretch(survey, _, _) {
+  claim before Survey.stretch(survey, _, _, _) {
     not Survey.learn_from called
       or last Survey.learn_from(judged, _, _) returned _ and survey.pace == judged.pace
   }
@@ -164,20 +167,30 @@ pub fn Survey.run(edit self, top: grants.Readable, named: grants.Readable) {
     before = @pause(top, named)
   }
 
+  var length = @usual_stretch()  // A short first one would cost a small walk an extra pause.
   loop {
     invariant @keeps_gates(old self)
     invariant Survey.pause returned before
 
-    (working, achieved) = @stretch(top, named)
+    (working, achieved) = @stretch(length, top, named)
     if @walker.is_finished() { return }
 
     after = @pause(top, named)
     if tasks.is_canceled() { return }
 
+    @even_out_forecast(length)
     @learn_from(Trial { before, working, after }, achieved)
     before = if @review_reference(after, top) { @pause(top, named) } else { after }
+    length = varied(@usual_stretch())
   }
 }
+
+fn Survey.usual_stretch(self) -> Duration { @sampler.interval() * lookups_per_stretch }
+
+// If the rounds were alike, a neighbor on a timer could keep in step with them, and always land in
+// the work or always in a pause. These differ by more than a whole round, so where one burst lands
+// says little about the next. On average they're as long as usual.
+fn varied(usual: Duration) -> Duration { usual / 4 + Random.below((usual * 3 / 2).micros()) * 1us }
 
 // Opens the folder, so that a wrong one is reported at once. Returns false if it's canceled.
 fn Survey.begin(edit self) -> Bool {
@@ -338,14 +351,16 @@ spec fn Survey.is_in_pace(self, operations: Int, length: Duration) -> Bool {
   operations == 0 or (operations - 1) * 1_000_000 < @pace.rate * length.micros()
 }
 
-fn Survey.stretch_length(self) -> Duration { @sampler.interval() * lookups_per_stretch }
-
 // Works while lookups are timed. Returns their timing, and the rate that the work reached.
-fn Survey.stretch(edit self, top: grants.Readable, named: grants.Readable) -> (Timing, Size) {
-  claim if succeeds { @is_in_pace(Walker.step.calls.size, @stretch_length()) }
+fn Survey.stretch(
+  edit self,
+  length: Duration,
+  top: grants.Readable,
+  named: grants.Readable,
+) -> (Timing, Size) {
+  claim if succeeds { @is_in_pace(Walker.step.calls.size, length) }
   claim if succeeds { @inventory.unwritten.is_empty() }
 
-  length = @stretch_length()
   from = Clock.monotonic()
   until = from + length
   lent = copy @sampler
@@ -420,6 +435,13 @@ fn Survey.work(edit self, from: MonotonicTime, until: MonotonicTime) -> Size {
 fn Survey.restart_forecast(edit self, copied_for: Duration) {
   of_pause = copied_for * lookups_per_pause / lookups_per_stretch
   @forecast = Forecast.new(Clock.monotonic() + of_pause, @walker.operations)
+}
+
+// The pause is the same after any stretch, so a long one would make the walk look quicker than it
+// will be, and a short one slower.
+fn Survey.even_out_forecast(edit self, length: Duration) {
+  pause = settling_time + @sampler.interval() * lookups_per_pause
+  @forecast.add_time(pause * length.ms() / @usual_stretch().ms() - pause)
 }
 
 // Does one operation, unless the ceiling forbids it.

@@ -39,6 +39,15 @@ test "on a calm server it rises to its ceiling" {
   expect survey.account.spent(:held_up) == 0s
 }
 
+test "on a calm server, its uneven rounds take about as long as even ones would" {
+  files = each(200, 1000, 5000)
+  survey = survey_of(files, Settings { ..usual, ceiling: 250 })
+
+  // That's 200 operations a second, and a pause of 0.4 s before every 1.2 s of them.
+  even = (files + 2) * 5ms + (files + 2).ceil_div(240) * 400ms
+  expect (survey.account.elapsed() - even).abs() <= even / 10
+}
+
 test "in the middle of a folder, it slows to a rate that the server can bear" {
   Server.doubling_rate = 400  // So its limit is reached at 80 operations a second.
   Server.feels_walker_from = 5s

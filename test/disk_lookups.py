@@ -40,7 +40,7 @@ def check(parts):
     """Returns a line for each walk that's wrong."""
     top = "-".join(["top", *parts])
     os.makedirs(f"{top}/orders")
-    for number in range(500):  # A round takes 240 of them.
+    for number in range(700):  # The first round takes 240 of them, and the second up to 420.
         os.link("empty", f"{top}/orders/{number}")
     make_file(f"{top}/journal", parts)
 

@@ -10,7 +10,7 @@ from kernel import OPEN, Watcher
 
 LIMIT = 300  # This is well above a shared machine's noise, and well below what the audit does.
 HEAD, TAIL = bytes(4 << 20), bytes(128 << 20)
-STRETCH_SECONDS, OPERATIONS_PER_FOLDER = 1.2, 2  # A folder is at least opened and read.
+PAUSE_SECONDS, OPERATIONS_PER_FOLDER = 0.4, 2  # A folder is at least opened and read.
 
 
 def skip(reason):
@@ -66,6 +66,7 @@ class Walk(contextlib.AbstractContextManager):
         """Returns the slowdown, the verdict and the new pace."""
         line = self.process.stderr.readline()
         print(line, end="")
+        self.elapsed = float(line.split("s:")[0])  # It's rounded down to a tenth of a second.
         slowdown, verdict, pace = re.search(r"disk lookups (.*)%, (.*); pace (.*)/s", line).groups()
         return int(slowdown), verdict, int(pace.replace(",", ""))
 
@@ -106,9 +107,10 @@ with Walk(LIMIT) as walk:
     assert any(verdict.startswith("causing") for _, verdict, _ in rounds), rounds
 
     # The kernel sees it keep to that pace. The stretch has begun by the time that the line is read.
-    pace, before = rounds[-1][2], len(server.opened)
+    pace, before, began = rounds[-1][2], len(server.opened), walk.elapsed
     walk.next_round()
-    assert len(server.opened) - before <= pace * STRETCH_SECONDS / OPERATIONS_PER_FOLDER + 1
+    stretch_seconds = walk.elapsed + 0.1 - began - PAUSE_SECONDS
+    assert len(server.opened) - before <= pace * stretch_seconds / OPERATIONS_PER_FOLDER + 1
 
     # Once it does no more harm, it speeds up again.
     server.is_auditing = False
