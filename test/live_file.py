@@ -1,6 +1,6 @@
 #!/usr/bin/env python3
 """A walk doesn't go on timing a file that it picked once that's written to. It keeps a named one."""
-import concurrent.futures, os, subprocess, sys, threading
+import concurrent.futures, itertools, mmap, os, subprocess, sys, threading
 from kernel import ACCESS, IS_FOLDER, OPEN, Watcher, is_on_disk
 
 if not is_on_disk("."):
@@ -24,13 +24,40 @@ def in_place(path):
     return lambda: os.pwrite(file, bytes(100), 0)
 
 
-def walk_beside(top, write, *options):
+def appending(path):
+    file = os.open(path, os.O_WRONLY | os.O_APPEND)
+    return lambda: os.write(file, b"x")
+
+
+def through_memory(path):
+    memory = mmap.mmap(os.open(path, os.O_RDWR), 0)
+    return lambda: memory.__setitem__(0, 1)
+
+
+def keeping_its_date(path):
+    write, about = in_place(path), os.stat(path)
+    return lambda: (write(), os.utime(path, ns=(about.st_atime_ns, about.st_mtime_ns)))
+
+
+def by_replacing(path):
+    def write():
+        with open(f"{path}.new", "wb") as file:
+            file.write(bytes(100))
+        os.rename(f"{path}.new", path)
+
+    return write
+
+
+def walk_beside(top, write, *options, calm_rounds=0, is_once=False):
     """Returns each round's line of progress, and what the walk did to which files before the next."""
     watcher, is_over, rounds = Watcher(top, OPEN | ACCESS), threading.Event(), []
 
     def serve():
         while not is_over.wait(0.001):
-            write()
+            if len(rounds) >= calm_rounds:
+                write()
+                if is_once:
+                    return
 
     threading.Thread(target=serve, daemon=True).start()
     command = [os.environ["PROGRAM"], top, "--max-slowdown", "1000000", "--progress-every", "0s", *options]
@@ -47,7 +74,7 @@ def walk_beside(top, write, *options):
 
 
 def ends_up_on_a_photo():
-    make_tree("live", empty_files=300, photos=5000)
+    make_tree("live", empty_files=300, photos=3000)
     line, events = walk_beside("live", in_place("live/orders.db"))[-1]
     assert "disk lookups" in line and {os.path.dirname(path) for path, _ in events} == {"photos"}, (line, events)
 
@@ -59,8 +86,26 @@ def with_no_other_file(top, is_named):
     assert all(("disk lookups" if is_named else "name lookups") in line for line, _ in rounds[2:]), rounds
 
 
-with concurrent.futures.ThreadPoolExecutor(3) as pool:
+def leaves_it(writer, calm_rounds, is_once):
+    """The live file is the oldest, and the only other one is found in the same round."""
+    top = f"{writer.__name__}-{calm_rounds}-{is_once}"
+    make_tree(top, empty_files=2000, photos=0)
+    with open(f"{top}/menu", "w") as file:
+        file.write("soup")
+    os.utime(f"{top}/menu", (2**32, 2**32))
+    write = writer(f"{top}/orders.db")
+    rounds = walk_beside(top, write, "--ceiling", "300", calm_rounds=calm_rounds, is_once=is_once)
+
+    assert not calm_rounds or ("orders.db", ACCESS) in rounds[0][1], (top, rounds)
+    assert not any(path == "orders.db" for _, events in rounds[2:] for path, _ in events), (top, rounds)
+    assert ("menu", ACCESS) in rounds[2][1], (top, rounds)
+
+
+writers = [in_place, appending, through_memory, keeping_its_date, by_replacing]
+with concurrent.futures.ThreadPoolExecutor(9) as pool:
     checks = [pool.submit(ends_up_on_a_photo)]
     checks += [pool.submit(with_no_other_file, *case) for case in [("picked", False), ("named", True)]]
-    for check in checks:
-        check.result()
+    for writer, timing in itertools.product(writers, [(0, False), (2, False), (2, True)]):
+        checks.append(pool.submit(leaves_it, writer, *timing))
+    failures = [check.exception() for check in checks if check.exception()]
+assert not failures, f"{len(failures)} of {len(checks)} walks were wrong, such as {failures[0]!r}"
