@@ -26,6 +26,7 @@
 13. With `--one-disk`, it reads no folder on another disk.
 14. A neighbor's timer can neither stop the walk nor hide its harm. Whatever its period, the walk behaves
     as it does when the same bursts come at random gaps.
+15. It doesn't keep timing a file that it picked once that file is being written.
 
 ## Other rules
 - An operation is opening a folder, reading one batch of its names, examining one entry, reading up to
@@ -60,9 +61,10 @@
   follows it there.
 - A folder that's swapped for a link after it was listed counts as one that can't be read. But below a
   top folder that can't be opened, as in /proc, such a link is followed if it stays inside that folder.
-- While its own reference doesn't reach the disk, it tries up to nine files after each round: the
-  oldest that the round found, and then others at random. So where few files will do, finding one can
-  take many rounds. A named reference is kept for as long as it opens, even if it's emptied.
+- While its own reference doesn't reach the disk, it tries up to nine files after each round: the oldest
+  that the round found, and then others at random. So where few files will do, finding one can take many
+  rounds. If its file was written to in a round that found none, it tries those of the latest round that
+  did. A named reference is kept for as long as it opens, even if it's emptied.
 - On a kind of disk whose reads the kernel doesn't count, a file is still read and timed, but progress
   says "name lookups".
 - If the named reference can't be opened at the start, the walk doesn't begin. If it's lost later, the

@@ -3,7 +3,7 @@ import grants
 import system { At, FileTime }
 import tasks
 import unix { Metadata }
-import ./lookups { Lookup, Lookups, Reach }
+import ./lookups { Found, Lookup, Lookups, Reach }
 
 const calm_nanos = 1_000_000
 
@@ -56,12 +56,12 @@ pub FakeLookups is Lookups {
   fn time(
     self,
     _place: grants.Readable,
-    below: [u8],
+    found: Found?,
     delay: Duration,
     is_by_name: Bool,
   ) -> Lookups.time {
     _ = tasks.sleep(@fixed_delay else delay)
-    lookup = Server.answer(below.utf8_lossy(), is_by_name)
+    lookup = Server.answer(found?.path.utf8_lossy() else "", is_by_name)
     waited = Server.wait_for_disk()
     if waited > 0s { _ = tasks.sleep(waited) }
     :ok(Lookup { ..lookup, time: lookup.time + waited.micros() * 1000 })

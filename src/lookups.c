@@ -51,9 +51,20 @@ static long blocks_read(void) {
   return getrusage(RUSAGE_THREAD, &usage) == 0 ? usage.ru_inblock : 0;
 }
 
-static Reach read_uncached(int file) {
+static bool is_same_time(struct timespec now, SystemFileTime then) {
+  return now.tv_sec == then.seconds && now.tv_nsec == then.subsecond_nanos;
+}
+
+// A writer may put the time of modification back, and not every kind of disk keeps the other.
+static bool is_as_found(const struct stat *details, Found found) {
+  return is_same_time(details->st_mtim, found.modified) &&
+         is_same_time(details->st_ctim, found.changed);
+}
+
+static Reach read_uncached(int file, FoundOrNone found) {
   struct stat details;
   if (fstat(file, &details) != 0) return Reach_nothing;
+  if (found.is_some && !is_as_found(&details, found.value)) return Reach_written;
   if (!S_ISREG(details.st_mode)) return Reach_name_only;
 
   // Only a file's owner and root may keep its time of access from changing.
@@ -72,11 +83,14 @@ static Reach look_up_name(Text place) {
   return access(place.data, R_OK) == 0 ? Reach_name_only : Reach_nothing;
 }
 
-static Lookup lookups_time(Text place, Bytes below, Duration delay, bool is_by_name) {
+static Lookup lookups_time(Text place, FoundOrNone found, Duration delay, bool is_by_name) {
+  Bytes below = found.is_some ? found.value.path : (Bytes){0};
   wait_for(delay);
   int64_t began = now_in_nanos();
   int file = is_by_name ? -1 : open_reference(place, below);
-  Reach reach = is_by_name ? look_up_name(place) : file < 0 ? Reach_nothing : read_uncached(file);
+  Reach reach = is_by_name ? look_up_name(place)
+                : file < 0 ? Reach_nothing
+                           : read_uncached(file, found);
   int64_t time = now_in_nanos() - began;
   if (file >= 0) close(file);
 

@@ -5,15 +5,13 @@
 // one disk to the next. Where their sandbox can't open the folder, they only look up its name.
 //
 // A file's details don't show whether the lookups may open it, or whether reading it needs the
-// disk. So each candidate is tried with a lookup first.
+// disk. So each candidate is tried with a lookup first. One that's written to is given up.
 import unix { Metadata }
-import ./lookups { Reach }
+import ./lookups { Found, Reach }
 import ./walker { Finding }
 
 // Trying them all takes about half as long as a pause.
 const max_spares = 8
-
-pub data Found { path: List<u8>, device: Int, modified: Int }
 
 pub data Tried { file: Found, reach: Reach }
 
@@ -23,7 +21,11 @@ pub type Target = named | top_folder | top_name | found(Found)
 // spares are drawn at random from all of the `count` files that were found.
 data Candidates { oldest: Found, spares: List<Found> = [], count: Int = 0 }
 
-pub type Reference { pub readonly target: Target, candidates: Candidates? = none }
+pub type Reference {
+  pub readonly target: Target,
+  candidates: Candidates? = none,
+  standbys: List<Found> = [],  // the candidates of the latest round that had any
+}
 
 pub fn Reference.new(is_named: Bool) -> Reference {
   Reference { target: if is_named { :named } else { :top_folder } }
@@ -39,7 +41,13 @@ pub fn Reference.consider(edit self, finding: Finding, only_disk: Int? = none) {
   if not may_start_on_disk(details) { return }
   if only_disk is some(disk) and details.device != disk { return }
 
-  file = Found { path, device: details.device, modified: details.modified.seconds }
+  file = Found {
+    path,
+    device: details.device,
+    modified: details.modified,
+    changed: details.changed,
+  }
+
   if @candidates?.oldest.device != file.device { @candidates = Candidates { oldest: file } }
   if edit @candidates is some(candidates) { candidates.add(file) }
 }
@@ -50,7 +58,7 @@ fn may_start_on_disk(details: Metadata) -> Bool {
 }
 
 fn Candidates.add(edit self, file: Found) {
-  if file.modified < @oldest.modified { @oldest = file }
+  if file.modified.seconds < @oldest.modified.seconds { @oldest = file }
   @count += 1
   if @spares.size < max_spares {
     @spares.push(file)
@@ -62,7 +70,12 @@ fn Candidates.add(edit self, file: Found) {
 // Called between rounds, with the reach of the latest lookup. Returns the files to try, oldest
 // first, or none if the target will do.
 pub fn Reference.take_candidates(edit self, reach: Reach) -> List<Found> {
-  candidates = @candidates.take() else return []
+  candidates = @candidates.take() else return if reach is :written { copy @standbys } else { [] }
+  @standbys = [candidates.oldest]
+  for spare in candidates.spares.sorted_by(spare => spare.modified.seconds) {
+    @standbys.push_unique(spare)
+  }
+
   will_do = match @target {
     :named => reach != :nothing
     :top_folder => false
@@ -70,10 +83,7 @@ pub fn Reference.take_candidates(edit self, reach: Reach) -> List<Found> {
     :found(current) => reach is :disk and current.device == candidates.oldest.device
   }
 
-  if will_do { return [] }
-  var files: List<Found> = [candidates.oldest]
-  for spare in candidates.spares.sorted_by(spare => spare.modified) { files.push_unique(spare) }
-  files
+  if will_do { [] } else { @standbys }
 }
 
 // Called once the candidates have been tried. Returns true if the target has changed.
@@ -83,10 +93,13 @@ pub fn Reference.review(edit self, reach: Reach, tried: [Tried]) -> Bool {
 }
 
 fn better_target(target: Target, reach: Reach, tried: [Tried]) -> Target? {
-  // It never moves to a file that the lookups couldn't open.
+  // It never moves to a file that the lookups couldn't open, or that has been written to.
   claim if result is some(:found(file)) {
-    tried.any(it => it.file == file and it.reach != :nothing)
+    tried.any(it => it.file == file and it.reach is :disk | :name_only)
   }
+
+  // It doesn't stay with one that has been written to.
+  claim if target is :found(_) and reach is :written { result is not none }
 
   // Nor does it pass over a chance to time the disk.
   claim if tried.any(it => it.reach is :disk) {
@@ -96,7 +109,7 @@ fn better_target(target: Target, reach: Reach, tried: [Tried]) -> Target? {
   if tried.first_where(it => it.reach is :disk) is some(best) { return :found(best.file) }
 
   // The kernel doesn't count the reads on every kind of disk, so a file that opens is next best.
-  is_lost = reach is :nothing
+  is_lost = reach is :written | :nothing
   if tried.first_where(it => it.reach is :name_only) is some(opened) {
     is_as_good = target is :found(current) and current.device == opened.file.device and not is_lost
     return if is_as_good { none } else { :found(opened.file) }

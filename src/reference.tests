@@ -27,6 +27,7 @@ fn file(
 // A file's name says how far a lookup of it gets.
 fn reach_of(found: Found) -> Reach {
   if found.path.starts_with("private") { return :nothing }
+  if found.path.starts_with("live") { return :written }
   if found.path.starts_with("cached") { :name_only } else { :disk }
 }
 
@@ -82,6 +83,12 @@ test "however many files a round finds, it tries a few, and the oldest first" {
 
   files = reference.take_candidates(:name_only)
   expect files[0].path == "700" and max_spares <= files.size <= max_spares + 1
+}
+
+test "it passes over a file that's being written" {
+  var reference = Reference.new(is_named: false)
+  expect reference.after([file("live")], reach: :name_only) == "top"
+  expect reference.after([file("live too"), file("a", modified: 1)], reach: :name_only) == "a"
 }
 
 test "a named reference is kept until it's lost" {

@@ -96,9 +96,9 @@ pub fn delays(account: Account) -> Text {
 
 // Says how much the verdicts are worth, if the lookups couldn't feel the disk.
 pub table caveat(reach: Reach) -> Str? {
-  :disk      => none
-  :name_only => "The last lookups didn't reach the disk, so they may have missed a slowdown there."
-  :nothing   => "The last lookups found nothing, so they may have missed a slowdown."
+  :disk    => none
+  :nothing => "The last lookups found nothing, so they may have missed a slowdown."
+  else     => "The last lookups didn't reach the disk, so they may have missed a slowdown there."
 }
 
 pub const names_only: Text =

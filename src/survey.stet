@@ -8,7 +8,7 @@ import ./earlier { Earlier, Refusal }
 import ./forecast { Forecast }
 import ./inventory { Inventory }
 import ./judge { Judge, Percent, Trial }
-import ./lookups { Lookup, Lookups, Reach }
+import ./lookups { Found, Lookup, Lookups, Reach }
 import ./metronome { Metronome }
 import ./pace { Pace }
 import ./reference { Reference, Target, Tried }
@@ -284,7 +284,7 @@ fn Survey.try_candidates(edit self, latest: Reach, top: grants.Readable) -> List
   for file in @reference.take_candidates(latest) {
     if tasks.is_canceled() { break }
 
-    reach = @reach_of(top, file.path)
+    reach = @reach_of(top, file)
     tried.push(Tried { file, reach })
     if reach is :disk { break }
   }
@@ -301,10 +301,10 @@ fn Survey.is_barred(edit self, place: grants.Readable) -> Bool {
 fn Survey.reach_of(
   edit self,
   place: grants.Readable,
-  below: [u8] = [],
+  found: Found? = none,
   is_by_name: Bool = false,
 ) -> Reach {
-  timing = @sampler.sample(Clock.monotonic(), delay => time_lookup(place, below, delay, is_by_name))
+  timing = @sampler.sample(Clock.monotonic(), delay => time_lookup(place, found, delay, is_by_name))
   @account.charge(:measuring, Clock.monotonic())
   timing.reach
 }
@@ -321,16 +321,16 @@ fn look_up(
   delay: Duration,
 ) -> Lookup {
   match target {
-    :named => time_lookup(named, [], delay, is_by_name: false)
-    :top_folder => time_lookup(top, [], delay, is_by_name: false)
-    :top_name => time_lookup(top, [], delay, is_by_name: true)
-    :found(file) => time_lookup(top, file.path, delay, is_by_name: false)
+    :named => time_lookup(named, none, delay, is_by_name: false)
+    :top_folder => time_lookup(top, none, delay, is_by_name: false)
+    :top_name => time_lookup(top, none, delay, is_by_name: true)
+    :found(file) => time_lookup(top, file, delay, is_by_name: false)
   }
 }
 
 // If the lookups' process is killed, the call panics. Isolating it turns that into a failure.
-fn time_lookup(place: grants.Readable, below: [u8], delay: Duration, is_by_name: Bool) -> Lookup {
-  answer = tasks.isolated(() => Lookups.time(place, below, delay, is_by_name)) catch _ {
+fn time_lookup(place: grants.Readable, found: Found?, delay: Duration, is_by_name: Bool) -> Lookup {
+  answer = tasks.isolated(() => Lookups.time(place, found, delay, is_by_name)) catch _ {
     fail Failure.cannot_measure
   }
 

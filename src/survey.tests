@@ -110,7 +110,8 @@ test "a lost reference gives way to the folder's name if the lookups can open no
 test "whatever its other files are like, and whatever befalls its reference, it times the disk" {
   set_time_limit(120s)
   by_age: [Reach] = [each(Reach.all), each(Reach.all), :disk]
-  Server.spoils = each(none, some((3s, Reach.name_only)), some((3s, Reach.nothing)))
+  Server.spoils =
+    each(none, some((3s, Reach.name_only)), some((3s, Reach.written)), some((3s, Reach.nothing)))
   Server.reaches[""] = :name_only
   for number in 0..1800 {
     name = number.zero_pad(4)
@@ -121,6 +122,26 @@ test "whatever its other files are like, and whatever befalls its reference, it 
   }
 
   expect survey_of(0).reach == :disk
+}
+
+test "it leaves a file within two rounds of its being written, for another or else the folder" {
+  names = each("!live", "!live #spare")
+  written_at = each(0s, 3s, 3500ms, 4s, 4500ms)
+  for name in names.words() { Fs.write_file("top/{name}", "soup") }
+  Server.reaches[""] = :name_only
+  if written_at == 0s {
+    Server.reaches["!live"] = :written
+  } else {
+    Server.spoils = (written_at, :written)
+  }
+
+  survey = survey_of(2500)
+  last_use =
+    Server.readings.last_where(reading => reading.target == "!live") else panic("it's tried")
+  since = Server.readings.filter(reading => written_at <= reading.at <= last_use.at)
+  expect pause_times(since).size <= 2
+  expect Server.readings.last()?.target == if names == "!live" { "" } else { "#spare" }
+  expect survey.reach == if names == "!live" { :name_only } else { :disk }
 }
 
 test "a hopeless deadline doesn't get it past the slowdown limit" {

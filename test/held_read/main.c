@@ -22,10 +22,20 @@ static ssize_t held_pread(int file, void *block, size_t size, off_t at) {
 
 #include "../../src/lookups.c"
 
+static FoundOrNone find(const char *place, const char *below) {
+  struct stat about;
+  if (fstatat(open(place, O_PATH), below, &about, 0) != 0) return (FoundOrNone){.is_some = false};
+  Found found = {
+      .path = {(const uint8_t *)below, strlen(below)},
+      .modified = {about.st_mtim.tv_sec, about.st_mtim.tv_nsec},
+      .changed = {about.st_ctim.tv_sec, about.st_ctim.tv_nsec},
+  };
+  return (FoundOrNone){true, found};
+}
+
 int main(int count, char **arguments) {
   Text place = {arguments[1], strlen(arguments[1])};
-  Bytes below = {(const uint8_t *)arguments[2], strlen(arguments[2])};
   held_millis = atoi(arguments[3]);
-  Lookup lookup = lookups_time(place, below, 0, false);
+  Lookup lookup = lookups_time(place, find(arguments[1], arguments[2]), 0, false);
   printf("%d %lld\n", reads, (long long)lookup.time);
 }
