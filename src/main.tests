@@ -432,6 +432,36 @@ test "a walk that's stopped again and again ends with the inventory of an unbrok
   })
 }
 
+const go_on = "It was stopped early. --resume can go on with it."
+
+const keep_earlier =
+  "It was stopped while copying. Keep the earlier inventory, and resume from that."
+
+// Resumes from `earlier`, and returns what it has printed on each stream once it's stopped.
+fn stop_resuming(earlier: Str, ceiling: Int, after: Duration) -> (Text, Text) {
+  write_file("part.jsonl", earlier)
+  process = start_command("top --resume part.jsonl --ceiling {ceiling}")
+  _ = tasks.sleep(after)
+  process.signal(:term)
+  expect process.wait_for_exit(4s) == 143  // A low ceiling holds up its last few lookups.
+  (process.stdout(), process.stderr())
+}
+
+test "stopped before it has copied FILE, it says to keep that" {
+  with_tool(() => {
+    (printed, account) = stop_resuming(file_line("menu"), ceiling: 5, after: 10s)
+    expect printed == "" and account.contains(keep_earlier) and not account.contains("--resume")
+  })
+}
+
+test "stopped once it has copied FILE and listed more, it says to go on from the result" {
+  with_tool(() => {
+    add_files(1000)
+    (printed, account) = stop_resuming(file_line("menu"), ceiling: 1000, after: 1s)
+    expect printed.lines().size > 1 and account.contains(go_on) and not account.contains("Keep")
+  })
+}
+
 test "whatever fails in a resumed walk, only a whole inventory is called complete" {
   with_tool(() => {
     whole = run_command("top").stdout
