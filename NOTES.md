@@ -27,6 +27,8 @@
 14. A neighbor's timer can neither stop the walk nor hide its harm. Whatever its period, the walk behaves
     as it does when the same bursts come at random gaps.
 15. It doesn't keep timing a file that it picked once that file is being written.
+16. It never tells me to go on from an inventory that's shorter than the one I gave it. A last line with no
+    line break isn't part of that inventory.
 
 ## Other rules
 - An operation is opening a folder, reading one batch of its names, examining one entry, reading up to
@@ -119,6 +121,8 @@
   of the path.
 - No file that FILE lists is picked as the reference. So without `--reference`, the copying is paced by
   name lookups.
+- A stop counts as "while copying" from the start until FILE's last byte has been read. With an empty
+  FILE, none does.
 - There's no finish estimate while it's copying. Progress gives the time left to copy, and only says
   "past the deadline" if the copying alone will be.
 - It finds out where standard output goes from /dev/stdout, so it can't tell on a system without one.

@@ -65,6 +65,10 @@ pub fn Earlier.read_piece(edit self) {
   @is_at_end = size == 0
 }
 
+// Once it has been read up to the size that it had, all that's left is to find its end. If it has
+// turned out to be longer, there's no telling how much is left.
+pub fn Earlier.has_more(self) -> Bool { @offset != @size }
+
 // That includes the one that finds the end.
 pub fn Earlier.reads_left(self) -> Int { max(@size - @offset, 0).ceil_div(piece_size) + 1 }
 

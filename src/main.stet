@@ -128,6 +128,7 @@ fn print_account(survey: Survey, options: Options) {
       survey.account.elapsed(),
       survey.is_finished(),
       is_resumed: options.resume is not none,
+      has_more_to_copy: survey.has_more_to_copy(),
     )
   )
   if survey.is_finished() and options.deadline is some(allowed) {

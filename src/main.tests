@@ -462,7 +462,7 @@ test "stopped once it has copied FILE and listed more, it says to go on from the
   })
 }
 
-// At this ceiling it pauses for 15 s, and then does an operation a second.
+// At this ceiling it pauses for 15.1 s, and then does an operation a second.
 test "whenever it's stopped, it says to go on from the result just if that has all of FILE" {
   set_time_limit(120s)
   lines = each(0, 1, 3)
@@ -476,7 +476,7 @@ test "whenever it's stopped, it says to go on from the result just if that has a
     (printed, account) = stop_resuming(whole + torn, ceiling: 2, after: after)
 
     // Until it has read a torn line, it can't know that there's nothing in it to copy.
-    has_all = printed.starts_with(whole) and (torn == "" or after > 15s)
+    has_all = printed.starts_with(whole) and (torn == "" or after > 15100ms)
     expect account.contains(go_on) == has_all and account.contains(keep_earlier) != has_all
   })
 }

@@ -51,6 +51,7 @@ pub fn outcome(
   elapsed: Duration,
   is_finished: Bool,
   is_resumed: Bool,
+  has_more_to_copy: Bool,
 ) -> Text {
   claim result.starts_with("Complete") == (is_finished and inventory.unreadable == 0)
 
@@ -61,7 +62,9 @@ pub fn outcome(
     text.add(" {inventory.copied.with_commas()} came from the earlier inventory.")
   }
 
-  if not is_finished {
+  if has_more_to_copy {
+    text.add(" It was stopped while copying. Keep the earlier inventory, and resume from that.")
+  } else if not is_finished {
     text.add(" It was stopped early. --resume can go on with it.")
   }
 

@@ -111,6 +111,8 @@ pub fn Survey.new(settings: Settings, take earlier: Earlier? = none) -> Survey {
 
 pub fn Survey.is_finished(self) -> Bool { @walker.is_finished() }
 
+pub fn Survey.has_more_to_copy(self) -> Bool { @walker.has_more_to_copy() }
+
 pub fn Survey.is_complete(self) -> Bool {
   claim result == (@walker.route.is_finished() and not @walker.has_missed)
 

@@ -189,6 +189,9 @@ pub fn Walker.has_begun(self) -> Bool {
 
 pub fn Walker.is_copying(self) -> Bool { @stage is :copying }
 
+// That's so from the start, before the copying has begun.
+pub fn Walker.has_more_to_copy(self) -> Bool { @earlier is some(source) and source.has_more() }
+
 // Does the next operation. It only fails before the walk has begun, or while it's copying.
 pub fn Walker.step(edit self) -> Finding {
   claim Disk.open.calls.size
