@@ -1,14 +1,11 @@
 #!/usr/bin/env python3
 """Cuts real inventories short, and resumes them."""
-import concurrent.futures, ctypes, json, os, resource, subprocess, tempfile
-from kernel import Watcher
+import concurrent.futures, json, os, resource, subprocess, tempfile
+from kernel import Watcher, obey_modes
 
 FOLDER = b'{"path":"%s","kind":"folder","size":4096,"modified":1700000000}\n'
 
-# Root could read anything, so the programs that this starts lose the two rights that allow it.
-DROP_FROM_BOUNDING_SET, DAC_OVERRIDE, DAC_READ_SEARCH = 24, 1, 2
-for right in [DAC_OVERRIDE, DAC_READ_SEARCH] if os.geteuid() == 0 else []:
-    assert ctypes.CDLL(None).prctl(DROP_FROM_BOUNDING_SET, right, 0, 0, 0) == 0
+obey_modes()
 resource.setrlimit(resource.RLIMIT_NOFILE, (100, 100))
 
 
