@@ -274,6 +274,15 @@ pub fn Walker.step(edit self) -> Finding {
 
   claim if succeeds and not (old self).has_begun() { result is :nothing }
 
+  // It only begins once the system has listed the top, or has been asked if it may be read.
+  claim before FileInfo.check_access(path, access) {
+    path == as_folder(old @top) and access is :read
+  }
+
+  claim if @has_begun() and not (old self).has_begun() {
+    Fs.list returned :ok(_) or FileInfo.check_access returned :done | :unsupported
+  }
+
   // The route lists just what's found, so its claims are about the findings.
   spec before = old @route.history
   claim @route.history.listed == before.listed + if succeeds { paths_in(result) } else { [] }

@@ -319,6 +319,27 @@ test "nothing is copied for a top that can't be read" {
   expect Disk.read_at never called
 }
 
+test "whatever its mode, the top is refused just if it can't be read, before anything is found" {
+  add_files(["a/x", "a/y", "b"])
+  mode = each(0..8) * 0o100
+  is_one_disk = each(false, true)
+  var walker = match each(none, some(""), some("a/"), some("a/ b a/x")) {
+    some(lines) => walker_after(lines, is_one_disk)
+    none => Walker.new("top", is_one_disk: is_one_disk)
+  }
+
+  file_details.chmod("top", mode)
+  var refusal: FsError? = none
+  while refusal is none and not walker.has_begun() {
+    _ = walker.step() catch io.Error(e) {
+      refusal = e.reason
+      :nothing
+    }
+  }
+
+  expect refusal == if mode >= 0o400 { none } else { some(FsError.denied) }
+}
+
 test "a line that the walk couldn't have printed next is refused" {
   (lines, flaw) = each(
     ("a a", Flaw.repeated),
