@@ -32,9 +32,11 @@
 
 ## Other rules
 - An operation is opening a folder, reading one batch of its names, examining one entry, reading up to
-  64 KiB of FILE, or one reference lookup. One may take a few system calls. Closing a file and printing
-  don't count. Nor, at the start, do opening FILE and asking whether the folder is my home folder. In
-  /proc, all of a folder's names come as one batch.
+  64 KiB of FILE, asking whether the top may be read, or one reference lookup. One may take a few system
+  calls. Closing a file and printing don't count. Nor, at the start, do opening FILE and asking whether
+  the folder is my home folder. In /proc, all of a folder's names come as one batch.
+- If the folder itself can't be read, the walk doesn't start, fresh or resumed. It prints no inventory,
+  and exits with 2. One that can be read but not searched is walked, and its entries have errors.
 - A lookup reads one block of a file and throws it away, since looking up a name is answered from memory
   and wouldn't feel a busy disk. To keep it from reading any file, name a folder as the reference.
 - The slowdown limit is on the walker's own share: how much longer the average lookup takes while it
@@ -114,7 +116,6 @@
 - A line that's longer than any walk could print there is bad. That's over 1 MiB, plus six times the
   path of the folder that FILE has come to.
 - If a read of FILE fails, it stops as it does at a bad line. No refusal prints an account.
-- If the folder itself can't be read, it doesn't start, and prints nothing, as in a fresh walk.
 - A folder that's still to be walked counts as vanished if it's now a file. Below a top folder that
   can't be opened, as in /proc, one that's now a link is followed if that stays inside the top.
 - The folders above FILE's last line aren't read. The top is opened, and so is one for each 2,048 bytes

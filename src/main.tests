@@ -462,12 +462,12 @@ test "stopped once it has copied FILE and listed more, it says to go on from the
   })
 }
 
-// At this ceiling it pauses for 15.1 s, and then does an operation a second.
+// At this ceiling it does an operation a second, and pauses for 15.1 s after the first two.
 test "whenever it's stopped, it says to go on from the result just if that has all of FILE" {
   set_time_limit(120s)
   lines = each(0, 1, 3)
   torn = each("", `{"path":"me`)
-  after = each(1ms, 500ms, 10s) + each(0s, 15s, 16s, 17s, 18s, 19s, 20s)
+  after = each(1ms, 500ms, 10s) + each(0s, 1s, 16s, 17s, 18s, 19s, 20s, 21s)
 
   // These lines are padded, so that each takes a read of its own.
   whole = ["a", "b", "c"][..lines].map(name => file_line(name).pad_start(60_000)).join("")
@@ -476,7 +476,7 @@ test "whenever it's stopped, it says to go on from the result just if that has a
     (printed, account) = stop_resuming(whole + torn, ceiling: 2, after: after)
 
     // Until it has read a torn line, it can't know that there's nothing in it to copy.
-    has_all = printed.starts_with(whole) and (torn == "" or after > 15100ms)
+    has_all = printed.starts_with(whole) and (torn == "" or after > 16100ms)
     expect account.contains(go_on) == has_all and account.contains(keep_earlier) != has_all
   })
 }

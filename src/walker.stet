@@ -45,7 +45,7 @@ type Stage =
   | opening_top
   | finding_disk  // asking for the top's device
   | listing_top
-  | checking_top  // in place of listing it, in a resumed walk
+  | checking_top  // asking whether it may be read, unless it's about to be listed whole
   | copying
   | anchoring         // opening a folder on the way to the current one
   | checking_disk     // asking for that of the current folder, or of one on the way
@@ -101,9 +101,11 @@ pub type Walker {
   }
   claim if @is_known_unread { @has_missed }
   claim if not @has_begun() { @route.prefix.is_empty() }
-  claim if @stage is not :finding_disk | :copying | :rechecking_disk | :reading | :examining {
-    @folder is none
-  }
+  claim if @stage is not :finding_disk | :checking_top | :copying | :rechecking_disk | :reading
+      | :examining {
+        @folder is none
+      }
+  claim if @stage is :checking_top { @folder is not none or @earlier is not none }
   claim @has_checked_its_way()
 
 // Each stage has had the checks that it needs.
@@ -471,7 +473,8 @@ fn Walker.examine_folder(self) -> Metadata {
   }
 }
 
-// The top's turn may be over, and then it mustn't be listed just to see whether it can be.
+// Being open doesn't show that it can be read, since Stet also opens a folder that may only be
+// written and searched. In a resumed walk its turn may be over, so it mustn't be read just to see.
 fn Walker.check_top(edit self) -> Finding {
   proved require @stage is :checking_top
 
@@ -479,7 +482,7 @@ fn Walker.check_top(edit self) -> Finding {
     fail io.error(@top, reason)
   }
 
-  @stage = :copying
+  @stage = if @earlier is none { :reading } else { :copying }
   :nothing
 }
 
@@ -699,11 +702,7 @@ fn Walker.reading_stage(self, is_open: Bool) -> Stage {
     return if is_open { :reading } else { :listing }
   }
 
-  if @earlier is none {
-    return if is_open { :reading } else { :listing_top }
-  }
-
-  if is_open { :copying } else { :checking_top }
+  if @earlier is none and not is_open { :listing_top } else { :checking_top }
 }
 
 fn Walker.read_names(edit self) -> Finding {

@@ -70,7 +70,7 @@ test "a link is listed but not followed" {
 test "a folder that's swapped for a link isn't followed" {
   add_files(["a/x"])
   Fs.write_file("outside/secret", "x")
-  swap_at = each(0..8)
+  swap_at = each(0..9)
   found = walk_with(step => if step == swap_at {
     io.rename("top/a", "moved")
     file_details.make_symlink("../outside", "top/a")
@@ -83,7 +83,7 @@ test "nor is it followed from a top folder that couldn't be opened" {
   add_files(["a/x"])
   Fs.write_file("outside/secret", "x")
   Disk.open.answer_next(:failed(:denied))
-  swap_at = each(0..8)
+  swap_at = each(0..9)
   found = walk_with(step => if step == swap_at {
     io.rename("top/a", "moved")
     file_details.make_symlink("../outside", "top/a")
@@ -119,7 +119,7 @@ test "whatever is swapped for a link at any step, nothing outside is listed or e
   to_top = "../".repeat(swapped.count("/"))
   target = each("{to_top}../outside/{swapped}", "/here/outside/{swapped}", "{to_top}hop/{swapped}")
   refused = each(Refused.all)
-  swap_at = each(0..18)
+  swap_at = each(0..19)
 
   var walker = Walker.new("top")
   while not walker.is_finished() {
@@ -153,7 +153,7 @@ test "what can't be read is reported, and the walk goes on" {
 
 test "names that were read before a failure are still listed" {
   add_files(["a"])
-  found = walk_with(step => if step == 2 { FileInfo.read_names.answer_next(:failed(:other)) })
+  found = walk_with(step => if step == 3 { FileInfo.read_names.answer_next(:failed(:other)) })
   expect found == ["unread .: other", "a"]
 }
 
