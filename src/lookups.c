@@ -29,10 +29,38 @@ static char *terminated_copy(Bytes bytes) {
   return memcpy(stet_allocate(bytes.size + 1), bytes.data, bytes.size);
 }
 
+// Stet gives a place as text, in which U+10FE00 plus a byte stands for a byte that isn't UTF-8.
+enum { escape_size = 4 };
+
+static bool is_escape(const uint8_t *at) {
+  return at[0] == 0xF4 && at[1] == 0x8F && (at[2] & 0xFE) == 0xBA && (at[3] & 0xC0) == 0x80;
+}
+
+static char *path_of(Text place) {
+  uint8_t *path = stet_allocate(place.size + 1), *end = path;
+  for (const uint8_t *at = (const uint8_t *)place.data; *at != 0;) {
+    *end++ = is_escape(at) ? (at[2] & 0x03) << 6 | (at[3] & 0x3F) : *at;
+    at += is_escape(at) ? escape_size : 1;
+  }
+
+  return (char *)path;
+}
+
+static size_t count_escapes(const char *text) {
+  size_t count = 0;
+  for (; *text != 0; text++) count += is_escape((const uint8_t *)text);
+  return count;
+}
+
+// If a path really has one of those characters, each of its four bytes is escaped.
+static bool is_utf8(Text place, const char *path) {
+  return count_escapes(place.data) == escape_size * count_escapes(path);
+}
+
 // The user named `place`, so it may be a link. No link below it is followed. The sandbox has no
 // openat2, so this goes a name at a time.
-static int open_reference(Text place, Bytes below) {
-  int at = open(place.data, below.size == 0 ? open_flags : O_PATH | O_CLOEXEC);
+static int open_reference(const char *place, Bytes below) {
+  int at = open(place, below.size == 0 ? open_flags : O_PATH | O_CLOEXEC);
   char *rest = below.size == 0 ? NULL : terminated_copy(below);
   while (rest != NULL && at >= 0) {
     char *name = strsep(&rest, "/");
@@ -79,16 +107,18 @@ static Reach read_uncached(int file, FoundOrNone found) {
   return was_read && blocks_read() > before ? Reach_disk : Reach_name_only;
 }
 
-static Reach look_up_name(Text place) {
-  return access(place.data, R_OK) == 0 ? Reach_name_only : Reach_nothing;
+static Reach look_up_name(const char *place) {
+  return access(place, R_OK) == 0 ? Reach_name_only : Reach_nothing;
 }
 
 static Lookup lookups_time(Text place, FoundOrNone found, Duration delay, bool is_by_name) {
   Bytes below = found.is_some ? found.value.path : (Bytes){0};
+  const char *path = path_of(place);
+  bool may_open = !is_by_name && is_utf8(place, path);
   wait_for(delay);
   int64_t began = now_in_nanos();
-  int file = is_by_name ? -1 : open_reference(place, below);
-  Reach reach = is_by_name ? look_up_name(place)
+  int file = may_open ? open_reference(path, below) : -1;
+  Reach reach = is_by_name ? look_up_name(path)
                 : file < 0 ? Reach_nothing
                            : read_uncached(file, found);
   int64_t time = now_in_nanos() - began;

@@ -21,7 +21,8 @@ pub data Lookup { time: Nanos, reach: Reach }
 
 pub port Lookups {
   // Waits for `delay`, and then opens the file that was found in `place`, or else `place` itself.
-  // If it's a file, this reads its first block and throws that away.
+  // If it's a file, this reads its first block and throws that away. It opens no `place` whose
+  // path isn't UTF-8.
   //
   // With `is_by_name`, it opens nothing, and only asks the system whether this user may read
   // `place`. The sandbox allows that anywhere.

@@ -4,6 +4,7 @@ import grants
 import io
 import settings
 import sockets
+import system
 import ./ceiling { Ceiling }
 import ./earlier { Earlier }
 import ./home
@@ -174,11 +175,17 @@ fn run(options: Options, home_folder: Path?) -> u8 {
   if survey.is_complete() { 0 } else { 1 }
 }
 
-fn report_failure(failure: Failure) -> u8 {
+fn is_utf8(file: cli.File) -> Bool {
+  system.raw_name_bytes(file.path().display()).utf8() is not none
+}
+
+fn report_failure(failure: Failure, reference: cli.File?) -> u8 {
   match failure {
     :cannot_start(cause) => io.report(2, "yieldwalk: {cause}")
     :cannot_resume(refusal) => io.report(2, "yieldwalk: can't resume: {refusal.reason()}")
-    :bad_reference => io.report(2, "yieldwalk: the reference can't be opened")
+    :barred_reference if reference is some(file) and not is_utf8(file) =>
+      io.report(2, "yieldwalk: can't time the reference: its path isn't UTF-8")
+    :bad_reference | :barred_reference => io.report(2, "yieldwalk: the reference can't be opened")
     :cannot_measure =>
       io.report(3, "yieldwalk: the inventory is incomplete: a lookup got no answer")
     :output_lost(cause) => io.report(3, "yieldwalk: the inventory is incomplete: {cause}")
@@ -200,7 +207,7 @@ fn main() -> u8 {
   (exit_code, received) = sockets.until_signal(
     [:int, :term, :hup],
     5s,
-    () => run(options, home_folder) catch e { report_failure(e) },
+    () => run(options, home_folder) catch e { report_failure(e, options.reference) },
   )
 
   if received is some(signal) { Signals.exit_with_signal(signal) }

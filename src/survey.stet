@@ -43,6 +43,7 @@ pub type Failure =
   | cannot_start(io.Error)
   | cannot_resume(Refusal)
   | bad_reference
+  | barred_reference  // this user may read it, but the lookups may not
   | cannot_measure
   | output_lost(io.Error)
 
@@ -161,8 +162,9 @@ pub fn Survey.run(edit self, top: grants.Readable, named: grants.Readable) {
   var before = @pause(top, named)
   if before.reach is :nothing {
     // A reference that can't be opened is only given up if no file in the folder could be, either.
-    if @reference.target is :named and not (@is_barred(named) and @is_barred(top)) {
-      fail Failure.bad_reference
+    if @reference.target is :named {
+      if not @is_barred(named) { fail Failure.bad_reference }
+      if not @is_barred(top) { fail Failure.barred_reference }
     }
 
     @fall_back_to_name()
@@ -294,7 +296,7 @@ fn Survey.try_candidates(edit self, latest: Reach, top: grants.Readable) -> List
   tried
 }
 
-// Whether this user may read `place`, but the lookups' sandbox may not.
+// Whether this user may read `place`, but the lookups may not.
 fn Survey.is_barred(edit self, place: grants.Readable) -> Bool {
   @reach_of(place, is_by_name: true) != :nothing and @reach_of(place) == :nothing
 }
