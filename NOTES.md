@@ -1,17 +1,14 @@
 # Notes
 
 ## Open questions
-- **Should a resumed `--one-disk` walk name again the folders that the earlier one didn't enter?** It
-  only names those whose turn FILE hasn't ended. In FILE the others look like empty folders, so it would
-  have to examine every such folder again. For the same reason it can't tell that FILE was made with
-  `--one-disk`. Resumed without the option, it leaves those folders out, and may still be complete.
+There are none.
 
 ## Rules that always hold
 1. The walker never does more operations in any one second than my ceiling, even after a pause.
 2. When it has slowed my server by more than my limit, it slows down, whatever the deadline.
 3. Every entry that stays in place is listed exactly once, whatever the pacing, unless `--one-disk` is
-   given and it's below a folder on another disk. If something can't be read, I'm told, and the
-   inventory isn't called complete.
+   given and it's below a folder on another disk. A resumed walk takes my word for what FILE has passed.
+   If something can't be read, I'm told, and the inventory isn't called complete.
 4. It doesn't take the blame for a slowdown that's just as bad while it pauses, and such slowness
    doesn't grind its pace down, however uneven it is.
 5. The account of its delays adds up to the time that the walk took.
@@ -138,6 +135,9 @@
   point. So is a folder whose check fails, or shows that it's now a link, even in /proc.
 - It only picks a reference that has the top's device number. On an overlay whose files have other
   numbers than its folders, it takes `--reference` to time a disk.
+- A resumed walk only names the folders on another disk whose turn FILE hasn't ended. In FILE the others
+  look like empty folders, so it can't tell that FILE was made with `--one-disk`. Resumed without the
+  option, it leaves out what's in those, and may still be complete.
 - FILE's lines stand, even those below a folder on another disk, and its `unread` lines still count.
   The folders above its last line are checked too, from the top down. The first that's on another disk
   is named, and nothing more is listed below it.

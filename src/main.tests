@@ -135,9 +135,10 @@ test "it warns if it can't lower its priority, and goes on" {
 }
 
 test "it can't start without its reference" {
+  name = each("gone", "menú")
   with_tool(() => {
     Server.loses_reference_at = 0s
-    expect run_command("top --reference gone")
+    expect run_command("top --reference {name}")
       == CommandResult { exit_code: 2, stderr: "yieldwalk: the reference can't be opened\n" }
   })
 }
@@ -489,6 +490,42 @@ test "whatever fails in a resumed walk, only a whole inventory is called complet
     lines = result.stdout.lines()
     expect Set.of(lines).size == lines.size
     if result.exit_code == 0 or result.stderr.contains("Complete") { expect result.stdout == whole }
+  })
+}
+
+test "a folder and a reference may have accents in their names" {
+  with_tool(() => {
+    write_file("café/menú", "x")
+    write_file("part.jsonl", file_line("menú"))
+    result = run_command("café --reference café/menú --resume part.jsonl")
+    expect result.exit_code == 0 and result.stdout == file_line("menú")
+    expect result.stderr.contains("Complete: listed 1 entry")
+  })
+}
+
+test "a top that the earlier walk couldn't read is no reason to refuse, but isn't complete" {
+  earlier = `{"unread":".","error":"denied"}` + "\n" + file_line("a")
+  with_tool(() => {
+    result = resume_with("a", earlier)
+    expect result.exit_code == 1 and result.stdout == earlier
+    expect result.stderr.contains("INCOMPLETE: listed 1 entry")
+  })
+}
+
+test "nothing is copied for a folder that has gone" {
+  with_tool(() => {
+    result = resume_with("", file_line("a"))
+    expect result.exit_code == 2 and result.stdout == ""
+    expect result.stderr.contains("no such file or folder")
+  })
+}
+
+test "it takes FILE's word for a folder that it has passed, even one that looks empty" {
+  earlier = folder_line("backup") + folder_line("z") + file_line("z/g")
+  with_tool(() => {
+    result = resume_with("backup/y z/g", earlier)
+    expect result.exit_code == 0 and result.stdout == earlier
+    expect result.stderr.contains("Complete: listed 3 entries")
   })
 }
 
