@@ -1,7 +1,7 @@
 #!/usr/bin/env python3
 """Walks beside a neighbor that reads 512 MiB past the cache every 2 s, and then with random gaps.
 
-It takes 15 minutes, and needs the machine to itself. Run it in an empty folder on a disk, with the
+It takes 10 minutes, and needs the machine to itself. Run it in an empty folder on a disk, with the
 built program's path in PROGRAM.
 """
 import contextlib, mmap, multiprocessing, os, random, re, select, statistics, subprocess, sys, time
@@ -58,7 +58,7 @@ def harmful_walk(is_timed):
     """Returns the average pace of its last 20 rounds."""
     with running(neighbor, is_timed), running(server):
         sleep_until_tick(lead=0.2)
-        messages = start_walk(200, "audited", "--reference", "orders").communicate()[1]
+        messages = start_walk(80, "audited", "--reference", "orders").communicate()[1]
     return statistics.mean(int(pace) for pace in re.findall(r"pace (\d+)/s", messages)[-20:])
 
 
@@ -78,4 +78,4 @@ print(f"Harmless walks listed {timed} beside the timer, and {untimed} with rando
 timed_pace, untimed_pace = harmful_walk(True), harmful_walk(False)
 print(f"A harmful walk ended at {timed_pace:.0f} a second beside the timer, and {untimed_pace:.0f} with random gaps.")
 assert min(timed) * 2 >= statistics.mean(untimed)
-assert timed_pace * 2 <= 160  # That's its share of the ceiling.
+assert timed_pace * 3 <= 160  # That's its share of the ceiling.

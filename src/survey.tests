@@ -267,6 +267,13 @@ test "nor does it hide the walk's harm" {
   expect rate_between(Server.readings, 100s, 195s) <= 40
 }
 
+test "nor does a burst in its first pause hide that for the first 40 rounds" {
+  Server.doubling_rate = 40
+  neighbor = Neighbor { period: 5s, burst: 300ms, next_at: 200ms }
+  _ = survey_beside(neighbor, ceiling: 200, length: 80s)
+  expect rate_between(Server.readings, 20s, 75s) <= 40
+}
+
 // What four walks of a hundred rounds list in all, if they start half a second apart.
 fn listed_beside(period: Duration, ceiling: TotalCeiling, is_on_timer: Bool) -> Int {
   [200ms, 700ms, 1200ms, 1700ms].sum(next_at => {
