@@ -98,6 +98,25 @@ test "a convincing round may be a neighbor's burst, if a recent pause was as slo
   expect blames_for(trials).last() == blame
 }
 
+// Its 15 lookups take 1,000 ns, apart from `slow` of them, which take `extra` longer.
+fn pause_with(slow: Int, extra: Int) -> Timing {
+  doubt = F64(extra) * (F64(slow * (15 - slow)) / 15.0).sqrt() / 15.0
+  Timing {
+    mean: 1000 + extra * slow / 15,
+    doubt: doubt.to_int() else panic("it's small"),
+    reach: :disk,
+  }
+}
+
+test "stalls in a pause don't excuse a later round that's slow throughout, but a slow pause does" (
+  stall: u32,
+) {
+  (slow, blame) = each((1, Blame.own), (2, :own), (3, :own), (8, :chance), (15, :chance))
+  stalled = Trial { ..trial_of(1000, 1000, 1000), before: pause_with(slow, 50_000 + Int(stall)) }
+  calm = unconvincing(each(0, recent_rounds - 2), 1000)
+  expect blames_for([stalled] + calm + [trial_of(1000, 3000, 1000)]).last() == blame
+}
+
 test "rounds on another reference don't count" {
   var judge = Judge.new(20)
   for trial in unconvincing(recent_rounds, 2000) { _ = judge.decide(trial) }
