@@ -82,10 +82,13 @@ fn convince_together(trials: [Trial]) -> Bool {
 }
 
 // Whether a round stands out from a server's own bursts, which would have slowed some pause as
-// much.
+// much. A pause counts for less by its scatter, since a stall or two can't make a convincing round,
+// and so can't explain one.
 fn Trial.is_slower_than_pauses_of(self, trials: [Trial]) -> Bool {
-  trials.all(trial => @working.mean > max(trial.before.mean, trial.after.mean))
+  trials.all(trial => @working.mean > max(sure_mean(trial.before), sure_mean(trial.after)))
 }
+
+fn sure_mean(timing: Timing) -> Int { timing.mean - 2 * timing.doubt }
 
 // Remembers how quick the server is when it's calm, and the recent rounds.
 pub type Judge {
