@@ -39,10 +39,11 @@ assert walk.returncode == 0 and whole.startswith(earlier), messages
 assert [json.loads(line)["path"] for line in whole[len(earlier) :].splitlines()] == [f"1000/{number:04}" for number in range(1000)]
 assert re.search(rb"Complete: listed 1,002,001 entries in \S+ 1,001,001 came from the earlier inventory\.\n", messages), messages
 
-# What it has printed when it's stopped in the copying is whole lines of FILE, so it can be resumed.
+# What it has printed when it's stopped in the copying is whole lines of FILE, but not all of them.
 walk = start("part.jsonl")
 printed, messages = stop_after(walk, 1 << 20, lambda: walk.pid)
-assert walk.returncode == -signal.SIGTERM and b"--resume can go on with it" in messages, messages
+assert walk.returncode == -signal.SIGTERM and b"--resume can go on" not in messages, messages
+assert b"It was stopped while copying. Keep the earlier inventory, and resume from that." in messages, messages
 assert len(printed) < len(earlier) and earlier.startswith(printed) and printed.endswith(b"\n")
 
 if not shutil.which("strace") or subprocess.run(["strace", "-o", "trace", "true"]).returncode:
