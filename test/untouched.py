@@ -3,11 +3,15 @@
 import multiprocessing, os, subprocess
 from kernel import ACCESS, CLOSE_NOWRITE, IS_FOLDER, OPEN, Watcher, is_on_disk, snapshot
 
+# The second round is the first to time a file that the walk picked, and it only gets a line of progress
+# if the walk goes on after it. The first round takes 240 entries, and the second up to 525.
+ORDERS = 1000
+
 
 def check(place, home, options, reference):
     for folder in ["top/orders/empty", "beside"]:
         os.makedirs(f"{place}/{folder}")
-    files = ["top/oldest", "top/named", "beside/named"] + [f"top/orders/{number}" for number in range(700)]
+    files = ["top/oldest", "top/named", "beside/named"] + [f"top/orders/{number}" for number in range(ORDERS)]
     for age, name in enumerate(files):
         with open(f"{place}/{name}", "w") as file:
             file.write("soup")
@@ -21,7 +25,7 @@ def check(place, home, options, reference):
     variables = {**os.environ, "HOME": os.path.abspath(f"{place}/{home}")}
     done = subprocess.run(command, cwd=place, env=variables, capture_output=True, text=True)
     events = watcher.events()
-    assert done.returncode == 0 and len(done.stdout.splitlines()) == 707, done.stderr
+    assert done.returncode == 0 and len(done.stdout.splitlines()) == ORDERS + 7, done.stderr
 
     # Nothing is changed even for a moment, or opened to write.
     assert all(mask & ~(OPEN | ACCESS | CLOSE_NOWRITE | IS_FOLDER) == 0 for _, mask in events), events
